@@ -1,0 +1,21 @@
+# Notes
+
+## Open questions
+- **What does a block report when the residual is silent and the microphone isn't?** The ratio is
+  infinite, and the spec only covers a silent microphone. "Undefined" would hide the best blocks, so
+  the residual's energy counts as 1, the least that a block with any sound can have.
+- **How quiet is "silent"?** Here, every sample of the block is exactly 0.
+- **Is the near-end talker alone double-talk?** Here it is: a block with sound at the microphone and
+  none from the far end is flagged, since none of it can be echo.
+- **May the two recordings differ in length?** The spec only has their rates agree, so they may. The
+  far end is silent before its start and after its end, and what outlasts the microphone is ignored.
+
+## Rules that must always hold
+1. My two recordings are accepted only if they have the same sample rate, and each has as many
+   samples as its header says.
+2. My residual has exactly as many samples as my microphone recording.
+3. A residual sample is rounded, and one that's too loud is clamped to 16 bits and never wrapped.
+4. The filter's coefficients don't change in a block that's flagged as double-talk.
+5. A block whose microphone is silent has an undefined enhancement, and no block has an infinite one.
+6. A run that was accepted isn't lost, even in a crash, and I never get half of its results.
+7. Nobody else can see or change my recordings and runs.
