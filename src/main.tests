@@ -1,0 +1,35 @@
+// Tests of the whole server. Most find each route by themselves.
+import server/access_test { Customer }
+import server/request_search
+import server/scenarios { day, wait }
+import ./scenes { file_of, sign_up, upload }
+
+with scenarios
+
+fn with_server(scenario: fn()) { scenarios.run(main, scenario) }
+
+// A generated body is never a recording, so this sends one that works.
+fn set_up_customer(name: Str) -> Customer {
+  owner = sign_up(name)
+  expect upload(owner, "{name}-far", file_of([100, 50])).status() == 201
+  Customer { people: [owner] }
+}
+
+test "each route keeps engineers apart" {
+  set_time_limit(5m)
+  access_test.run(with_server, set_up_customer)
+}
+
+// This fails if a generated request breaks a rule in state.stet, causes a panic or gets a 500.
+test "no sequence of requests breaks a rule" (seed: request_search.Seed) {
+  request_search.run(with_server, seed, set_up_customer)
+}
+
+test "an old session needs the password to delete the account" {
+  with_server(() => {
+    ann = sign_up("ann")
+    wait(day)
+    expect ann.delete("/me").status() == 403
+    expect ann.call("DELETE", "/me", `{"password":"ann password"}`).status() == 204
+  })
+}

@@ -1,0 +1,37 @@
+// The bench's layout for a recording. All numbers are little-endian.
+//
+//     bytes 0 to 3    "ECB1"
+//     bytes 4 to 7    the sample rate in Hz, unsigned
+//     bytes 8 to 11   the number of samples, unsigned
+//     the rest        mono samples, of 16 bits each, signed
+
+const magic = "ECB1"
+pub const header_size = 12
+pub const sample_size = 2
+
+pub type SampleRate = Int where 1 <= it < 1 << 32
+pub type SampleCount = Int where 0 <= it < 1 << 32
+
+pub data Header { sample_rate: SampleRate, sample_count: SampleCount }
+
+// Returns none unless `bytes` begins with a header.
+pub fn read_header(bytes: [u8]) -> Header? {
+  if not bytes.starts_with(magic) { return none }
+
+  Header { sample_rate: try SampleRate.of(try bytes.le32(4)), sample_count: try bytes.le32(8) }
+}
+
+pub fn Header.to_bytes(self) -> List<u8> {
+  claim result.size == 12
+  claim read_header(result) == self
+
+  var bytes = copy magic.bytes
+  bytes.put_le32(u32(@sample_rate))
+  bytes.put_le32(u32(@sample_count))
+  bytes
+}
+
+// Where the sample at `index` begins in a file.
+pub fn offset_of(index: SampleCount) -> Size { header_size + sample_size * index }
+
+pub fn Header.file_size(self) -> Size { offset_of(@sample_count) }

@@ -1,0 +1,22 @@
+// A stored recording. Only this module can make one, so each has been checked against its header.
+import server/attachments { File }
+import server/store
+import ./pcm { Header }
+
+// About 23 minutes at 48 kHz.
+pub const max_samples = 1 << 26
+pub const max_file_size = pcm.offset_of(max_samples)
+
+pub type Recording { pub readonly header: Header, pub readonly file: File }
+  claim @file.blob.size == 12 + 2 * @header.sample_count
+
+pub Recording is store.Row
+
+// Returns none if the file is longer or shorter than its header says.
+pub fn Recording.of(header: Header, take file: File) -> Recording? {
+  claim (result is not none) == (file.blob.size == 12 + 2 * header.sample_count)
+  claim if result is some(recording) { recording.header == header and recording.file == file }
+
+  if file.blob.size != header.file_size() { return none }
+  Recording { header, file }
+}

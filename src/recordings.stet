@@ -1,0 +1,70 @@
+// The routes for each engineer's recordings.
+import error
+import json { Json }
+import streams
+import server/attachments { File }
+import server/http { Request, Response, SignedIn }
+import server/private_rows { Private }
+import server/rules
+import server/saved_state { Tx }
+import server/verbs { Verbs }
+import ./access
+import ./pcm
+import ./recording { Recording }
+import ./state { database, RecordingName, State }
+
+pub fn add_routes(edit router: http.Router<Text>) {
+  router.with(http.Options { max_body: recording.max_file_size, stream_body: true }, group => {
+    group.write_stream("PUT /recordings/:name", upload)
+  })
+}
+
+pub data RecordingView is Json { name: Text, sample_rate: Int, sample_count: Int, sha256: Text }
+
+pub fn view(name: Str, recorded: Recording) -> RecordingView {
+  pcm.Header { sample_rate, sample_count } = recorded.header
+  RecordingView { name, sample_rate, sample_count, sha256: recorded.file.sha256 }
+}
+
+// `attachments.receive` would store the body without showing us its header, so this reads that
+// first, and then passes the whole body on.
+fn upload(caller: SignedIn<Text>, edit out: http.Stream, name: RecordingName, request: Request) {
+  var body = streams.Buffer.new()
+  _ = body.fill(pcm.header_size, () => out.next_chunk(request))
+  header = pcm.read_header(body.buffered()) else fail error.bad_request(
+    "A recording begins with ECB1, a sample rate above 0 and a sample count.",
+    code: "bad_header",
+  )
+
+  response = attachments.create(
+    rules.caller(caller),
+    caller.id,
+    database.upload_folder(),
+    recording.max_file_size,
+    () => body.next(() => out.next_chunk(request)),
+    database,
+    (state, tx, file) => save(edit state, tx, name, header, file),
+  )
+
+  out.send(response)
+}
+
+// Sending the same file again changes nothing, so a client can safely retry.
+fn save(edit state: State, tx: Tx, name: Str, header: pcm.Header, file: File) -> Response {
+  uploaded = Recording.of(header, file) else fail error.bad_request(
+    "The header's sample count doesn't match the file's length.",
+    code: "wrong_length",
+  )
+
+  viewer = access.writer_for(tx)
+  if state.recordings.get(viewer.key(name)) is some(stored) {
+    if viewer.open(stored)?.file.sha256 != file.sha256 {
+      fail error.conflict("You have another recording by that name.", code: "name_in_use")
+    }
+
+    return http.json_of(200, view(name, uploaded))
+  }
+
+  state.recordings.insert(viewer.key(name), Private(tx.user_id, uploaded))
+  http.json_of(201, view(name, uploaded))
+}

@@ -1,0 +1,45 @@
+// These tests break each rule in `State.rules` on purpose. The routes never do, so nothing else
+// would notice if a rule were weakened or removed.
+import server/attachments
+import ./pcm { Header }
+
+// Returns whether the rules let `user_id` make this edit, starting from a State in which Ann has
+// one recording.
+fn is_allowed(user_id: Str, make_edit: fn(edit State)) -> Bool {
+  var before = State {}
+  add_recording(edit before, "ann", 0)
+  var after = copy before, tx = saved_state.fake_tx(user_id, Moment.epoch())
+  make_edit(edit after)
+  saved_state.run_rules(before, after, edit tx)
+  tx.broken_rule is none
+}
+
+fn empty_recording() -> Recording {
+  header = Header { sample_rate: 8000, sample_count: 0 }
+  Recording.of(header, attachments.fake_file("twelve bytes")) else panic("that's a header's size")
+}
+
+fn add_recording(edit state: State, owner: Str, number: Int) {
+  state.recordings.put((owner, "{number}"), Private(owner, empty_recording()))
+}
+
+test "an engineer can change only their own recordings" {
+  expect is_allowed("ann", state => state.recordings.remove(("ann", "0")))
+  expect not is_allowed("bo", state => state.recordings.remove(("ann", "0")))
+  expect not is_allowed("bo", state => add_recording(edit state, "ann", 1))
+
+  for_ann = Private("ann", empty_recording())
+  expect not is_allowed("bo", state => state.recordings.insert(("bo", "1"), for_ann))
+}
+
+test "an engineer has at most 10,000 recordings" {
+  expect is_allowed("ann", state => for i in 1..10_000 { add_recording(edit state, "ann", i) })
+  expect not is_allowed("ann", state => for i in 1..10_001 { add_recording(edit state, "ann", i) })
+}
+
+test "a removed member's rows are deleted, and nobody else's are" {
+  var state = State {}, tx = saved_state.fake_tx("ann", Moment.epoch())
+  for owner in ["ann", "bo"] { add_recording(edit state, owner, 0) }
+  state.remove_member(edit tx, "ann")
+  expect state.recordings.all().keys() == [("bo", "0")]
+}
