@@ -3,9 +3,12 @@
 //
 // An engineer may do anything with their own rows, and nothing with anyone else's.
 
+import error
 import server/http
 import server/private_rows { Private, Reader }
 import server/saved_state { Tx }
+import ./recording { Recording }
+import ./state { State }
 
 // Who is asking. The field is private, so that handlers can't test a role or read a row themselves.
 pub check Viewer { reader: Reader }
@@ -35,4 +38,9 @@ pub fn Viewer.open<T: Copy + Owned>(self, stored: Private<T>) -> T? {
   claim if result is not none { stored.owner == @reader.owner }
 
   stored.read(@reader)
+}
+
+// Someone else's recording gets 404, as if it didn't exist.
+pub fn find_recording(state: State, viewer: Viewer, name: Str) -> Recording {
+  error.found(viewer.open(error.found(state.recordings.get(viewer.key(name)))))
 }

@@ -1,8 +1,9 @@
 // Tests of the whole server. Most find each route by themselves.
 import server/access_test { Customer }
 import server/request_search
-import server/scenarios { day, wait }
-import ./scenes { file_of, sign_up, upload }
+import server/scenarios { anonymous, day, wait }
+import server/two_worlds
+import ./scenes { file_of, log_in, sign_up, upload }
 
 with scenarios
 
@@ -10,9 +11,9 @@ fn with_server(scenario: fn()) { scenarios.run(main, scenario) }
 
 // A generated body is never a recording, so this sends one that works.
 fn set_up_customer(name: Str) -> Customer {
-  owner = sign_up(name)
+  (owner, spare) = (sign_up(name), log_in(name))
   expect upload(owner, "{name}-far", file_of([100, 50])).status() == 201
-  Customer { people: [owner] }
+  Customer { people: [owner], leavers: [(spare, spare.new_request("POST", "/logout", ""))] }
 }
 
 test "each route keeps engineers apart" {
@@ -23,6 +24,18 @@ test "each route keeps engineers apart" {
 // This fails if a generated request breaks a rule in state.stet, causes a panic or gets a 500.
 test "no sequence of requests breaks a rule" (seed: request_search.Seed) {
   request_search.run(with_server, seed, set_up_customer)
+}
+
+// Ann uploads in only one of two worlds, and the others must be sent the same replies in both.
+test "nobody else can tell that Ann has a recording" {
+  two_worlds.run(with_server, worlds => {
+    (ann, bo) = (set_up_customer("ann").people[0], set_up_customer("bo").people[0])
+    _ = worlds.secretly(
+      owner: ann,
+      outsiders: [bo, anonymous()],
+      () => upload(ann, "prototype", file_of([1, 2])),
+    )
+  })
 }
 
 test "an old session needs the password to delete the account" {

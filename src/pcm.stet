@@ -5,6 +5,8 @@
 //     bytes 8 to 11   the number of samples, unsigned
 //     the rest        mono samples, of 16 bits each, signed
 
+pub const media_type = "application/octet-stream"
+
 const magic = "ECB1"
 pub const header_size = 12
 pub const sample_size = 2

@@ -9,6 +9,7 @@ import server/rules
 import server/saved_state { Tx }
 import server/verbs { Verbs }
 import ./access
+import ./paging { PageQuery }
 import ./pcm
 import ./recording { Recording }
 import ./state { database, RecordingName, State }
@@ -17,6 +18,10 @@ pub fn add_routes(edit router: http.Router<Text>) {
   router.with(http.Options { max_body: recording.max_file_size, stream_body: true }, group => {
     group.write_stream("PUT /recordings/:name", upload)
   })
+
+  router.read("GET /recordings", list)
+  router.stream("GET /recordings/:name", download)
+  router.write("DELETE /recordings/:name", delete)
 }
 
 pub data RecordingView is Json { name: Text, sample_rate: Int, sample_count: Int, sha256: Text }
@@ -67,4 +72,33 @@ fn save(edit state: State, tx: Tx, name: Str, header: pcm.Header, file: File) ->
 
   state.recordings.insert(viewer.key(name), Private(tx.user_id, uploaded))
   http.json_of(201, view(name, uploaded))
+}
+
+data RecordingPage { recordings: List<RecordingView>, next: Text? }
+RecordingPage is Json { writes_null = true }
+
+fn list(caller: SignedIn<Text>, request: Request, wanted: PageQuery) -> RecordingPage {
+  database.read(request, state => {
+    viewer = access.viewer_for(caller)
+    rows = state.recordings.all().under(viewer.owner())
+    page = rows.page(wanted.from, wanted.limit, ((_, name), stored) => {
+      view(name, try viewer.open(stored))
+    })
+
+    RecordingPage { recordings: page.items, next: page.next }
+  })
+}
+
+fn download(caller: SignedIn<Text>, edit out: http.Stream, name: RecordingName, request: Request) {
+  found = access.find_recording(database.state(), access.viewer_for(caller), name)
+  attachments.send(request, database.upload_folder(), found.file, pcm.media_type, name, edit out)
+}
+
+fn delete(caller: SignedIn<Text>, request: Request, name: RecordingName) -> Response {
+  database.write(request, caller, (state, tx) => {
+    viewer = access.writer_for(tx)
+    _ = access.find_recording(state, viewer, name)
+    state.recordings.remove(viewer.key(name))
+    http.empty(204)
+  })
 }

@@ -65,3 +65,48 @@ test "when two uploads want the same name, only one gets it" {
     expect statuses.sorted() == [201, 409]
   })
 }
+
+test "only its owner can download or delete a recording" {
+  scenarios.run(main.main, () => {
+    (ann, bo) = (sign_up("ann"), sign_up("bo"))
+    bytes = file_of([-32_768, 0, 32_767])
+    expect scenes.upload(ann, "far", bytes).status() == 201
+
+    expect bo.get("/recordings/far").status() == 404
+    expect bo.delete("/recordings/far").status() == 404
+    expect bo.get("/recordings").int_at("recordings.size") == 0
+
+    expect ann.get("/recordings/far").bytes() == bytes
+    expect ann.delete("/recordings/far").status() == 204
+    expect ann.get("/recordings/far").status() == 404
+    expect scenes.upload(ann, "far", file_of([7])).status() == 201
+  })
+}
+
+test "recordings are listed by name, in pages" {
+  scenarios.run(main.main, () => {
+    ann = sign_up("ann")
+    for name in ["c", "a", "b"] {
+      expect scenes.upload(ann, name, file_of([1])).status() == 201
+    }
+
+    first = ann.get("/recordings?limit=2")
+    expect first.int_at("recordings.size") == 2 and first.text_at("recordings.0.name") == "a"
+
+    second = ann.get("/recordings?limit=2&from={first.text_at("next")}")
+    expect second.text_at("recordings.0.name") == "c" and second.json_at("next") == "null"
+  })
+}
+
+test "whatever fails, an acknowledged upload is kept, and a retry is safe" {
+  scenarios.run(main.main, () => {
+    ann = sign_up("ann")
+    bytes = file_of([1, 2, 3])
+    reply = simulate(() => scenes.upload(ann, "far", bytes))
+    if reply.end is :status(201) { expect ann.get("/recordings/far").bytes() == bytes }
+
+    was_saved = ann.get("/recordings").int_at("recordings.size") == 1
+    expect scenes.upload(ann, "far", bytes).status() == if was_saved { 200 } else { 201 }
+    expect ann.get("/recordings/far").bytes() == bytes
+  })
+}
