@@ -1,0 +1,77 @@
+// The echo canceller: a normalized least-mean-squares filter that works a block at a time.
+import math
+
+pub const block_size = 256
+
+// The longest filter covers an echo of 680 ms at 48 kHz.
+pub type FilterLength = Int where 1 <= it <= 32_768
+
+// Outside this range, normalized LMS doesn't converge.
+pub type StepSize = F64 where 0.0 < it < 2.0, "must be above 0 and below 2"
+
+pub data Settings { filter_length: FilterLength, step_size: StepSize }
+
+// Both lists go from the oldest far-end sample to the newest, so the last coefficient is the one
+// for an echo with no delay.
+pub type Canceller { settings: Settings, pub readonly coefficients: List<F64>, history: List<i16> }
+  claim @coefficients.size == @settings.filter_length
+  claim @history.size == @settings.filter_length - 1
+
+pub fn Canceller.new(settings: Settings) -> Canceller {
+  Canceller {
+    settings,
+    coefficients: List.filled(settings.filter_length, 0.0),
+    history: List.filled(settings.filter_length - 1, i16(0)),
+  }
+}
+
+// Returns the residual of the recordings' next block.
+pub fn Canceller.process_block(edit self, far_end: [i16], microphone: [i16]) -> List<i16> {
+  require far_end.size == microphone.size, microphone.size <= block_size
+  claim result.size == microphone.size
+
+  // Every far-end sample whose echo the filter can find in this block.
+  window = @history + far_end
+  residual = adapt(edit @coefficients, @settings.step_size, window.map(x => F64(x)), microphone)
+  @history = copy window[far_end.size..]
+  residual
+}
+
+// Subtracts the estimated echo from each sample, and updates the coefficients after each.
+fn adapt(edit coefficients: [F64], step_size: F64, window: [F64], microphone: [i16]) -> List<i16> {
+  require coefficients.size >= 1, window.size == coefficients.size - 1 + microphone.size
+  claim result.size == microphone.size
+
+  length = coefficients.size
+
+  // This keeps the step finite when the far end is silent. It's the energy of a signal of ±1.
+  regularization = F64(length)
+
+  // The running energy never drifts, since it's a sum of whole numbers that's below 2^53.
+  var energy = math.dot(window[..length - 1], window[..length - 1]), residual = List<i16>()
+  for at, heard in microphone {
+    recent = window[at..at + length]
+    energy += recent[length - 1] * recent[length - 1]
+    error = F64(heard) - math.dot(coefficients, recent)
+    add_scaled(edit coefficients, recent, step_size * error / (energy + regularization))
+    energy -= recent[0] * recent[0]
+    residual.push(to_sample(error))
+  }
+
+  residual
+}
+
+simd fn add_scaled(edit sums: [F64], values: [F64], scale: F64) {
+  require values.size == sums.size
+
+  for i in 0..sums.size { sums[i] += scale * values[i] }
+}
+
+// Halves round away from zero.
+fn to_sample(value: F64) -> i16 {
+  claim if value >= 32_767.0 { result == 32_767 }
+  claim if value <= -32_768.0 { result == -32_768 }
+  claim if -32_768.0 <= value <= 32_767.0 { (F64(result) - value).abs() <= 0.5 }
+
+  i16(value.round().to_int_clamped(-32_768, 32_767))
+}

@@ -1,0 +1,70 @@
+import ./signals { echo_of, is_rounding_of, noise, plain_residual, silence }
+
+const usual = Settings { filter_length: 8, step_size: 0.5 }
+
+fn Canceller.residual_of(edit self, far_end: [i16], microphone: [i16]) -> List<i16> {
+  var residual = List<i16>()
+  for from in 0..microphone.size by block_size {
+    upto = min(from + block_size, microphone.size)
+    residual.append(@process_block(far_end[from..upto], microphone[from..upto]))
+  }
+
+  residual
+}
+
+expect [0.49, 0.5, -0.5, 1.5, -2.4].map(to_sample) == [0, 1, -1, 2, -2]
+expect [32_767.5, 65_536.0, 1e300].all(value => to_sample(value) == 32_767)
+expect [-32_768.5, -65_536.0, -1e300].all(value => to_sample(value) == -32_768)
+
+test "one tap, worked by hand" {
+  // The coefficient goes from 0 to 1 * 20 * 3 / (9 + 1) = 6, and then to 6 - 2 * 2 / (4 + 1) = 5.2.
+  var canceller = Canceller(Settings { ..usual, filter_length: 1, step_size: 1.0 })
+  expect canceller.residual_of([3, 2, 4], [20, 10, 0]) == [20, -2, -21]
+}
+
+test "it learns the room, and removes the echo" {
+  far_end = noise(1024, 10_000)
+  var canceller = Canceller(usual)
+  residual = canceller.residual_of(far_end, echo_of(far_end))
+  expect residual[512..].all(sample => -2 <= sample <= 2)
+
+  room = [0.0, 0.0, 0.25, 0.0, 0.0, -0.125, 0.0, 0.0]
+  for delay, found in canceller.coefficients.reversed() {
+    expect (found - room[delay]).abs() < 0.001
+  }
+}
+
+test "a residual that's too loud is clamped" {
+  // The filter learns to copy the far end, and then the microphone hears the opposite.
+  loud = List.filled(256, i16(30_000))
+  var canceller = Canceller(Settings { ..usual, filter_length: 1, step_size: 0.1 })
+  _ = canceller.residual_of(loud, loud)
+  expect canceller.residual_of([30_000, -30_000], [-30_000, 30_000]) == [-32_768, 32_767]
+}
+
+test "with a silent far end, the residual is the microphone" (microphone: List<i16>) {
+  var canceller = Canceller(usual)
+  expect canceller.residual_of(silence(microphone.size), microphone) == microphone
+}
+
+type Taps = Int where 1 <= it <= 40
+
+test "it agrees with the plain canceller on any samples" (
+  taps: Taps,
+  step_size: StepSize,
+  pairs: List<(i16, i16)>,
+) {
+  settings = Settings { filter_length: taps, step_size }
+  (far_end, microphone) = (pairs.map(pair => pair.0), pairs.map(pair => pair.1))
+  var canceller = Canceller(settings)
+  residual = canceller.residual_of(far_end, microphone)
+  expect is_rounding_of(residual, plain_residual(settings, far_end, microphone))
+}
+
+test "it agrees with the plain canceller across blocks" {
+  settings = Settings { ..usual, filter_length: each(1, 7, 256, 300) }
+  far_end = noise(each(0, 1, 256, 257, 700), 20_000)
+  var canceller = Canceller(settings)
+  residual = canceller.residual_of(far_end, echo_of(far_end))
+  expect is_rounding_of(residual, plain_residual(settings, far_end, echo_of(far_end)))
+}

@@ -1,0 +1,55 @@
+// Signals for the tests, and a slow, plain canceller to compare the real one with.
+import random
+import ./canceller { Settings }
+
+pub fn noise(count: Size, peak: Int, seed: u64 = 1) -> List<i16> {
+  var rng = random.new(seed), samples = List<i16>()
+  for _ in 0..count { samples.push(i16(rng.below(2 * peak + 1) - peak)) }
+  samples
+}
+
+pub fn silence(count: Size) -> List<i16> { List.filled(count, i16(0)) }
+
+// What a microphone hears in a room with two reflections, of 2 and 5 samples' delay.
+pub fn echo_of(far_end: [i16]) -> List<i16> {
+  List.filled_by(
+    far_end.size,
+    n => i16(sample_at(far_end, n - 2) / 4 - sample_at(far_end, n - 5) / 8),
+  )
+}
+
+fn sample_at(samples: [i16], n: Int) -> Int { Int(samples.get(n) else 0) }
+
+// The textbook's equations, a sample at a time, with `weights[k]` for a delay of k.
+pub fn plain_residual(settings: Settings, far_end: [i16], microphone: [i16]) -> List<F64> {
+  taps = settings.filter_length
+  var weights = List.filled(taps, 0.0), residual = List<F64>()
+  for n, heard in microphone {
+    inputs = List.filled_by(taps, k => F64(sample_at(far_end, n - k)))
+    var estimate = 0.0, energy = F64(taps)
+    for k in 0..taps {
+      estimate += weights[k] * inputs[k]
+      energy += inputs[k] * inputs[k]
+    }
+
+    error = F64(heard) - estimate
+    for k in 0..taps {
+      weights[k] += settings.step_size * error * inputs[k] / energy
+    }
+
+    residual.push(error.clamp(-32_768.0, 32_767.0))
+  }
+
+  residual
+}
+
+// Whether each sample is the plain one, rounded. The two add in different orders, so a value that's
+// within a millionth of a half may go either way.
+pub fn is_rounding_of(samples: [i16], exact: [F64]) -> Bool {
+  if samples.size != exact.size { return false }
+  for n, sample in samples {
+    if not ((F64(sample) - exact[n]).abs() <= 0.500_001) { return false }
+  }
+
+  true
+}
