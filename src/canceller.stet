@@ -9,7 +9,14 @@ pub type FilterLength = Int where 1 <= it <= 32_768
 // Outside this range, normalized LMS doesn't converge.
 pub type StepSize = F64 where 0.0 < it < 2.0, "must be above 0 and below 2"
 
-pub data Settings { filter_length: FilterLength, step_size: StepSize }
+// The loudest that an echo can be, as a multiple of the far end's peak.
+pub type Threshold = F64 where 0.0 < it <= F64.max_value(), "must be above 0"
+
+pub data Settings {
+  filter_length: FilterLength,
+  step_size: StepSize,
+  double_talk_threshold: Threshold,
+}
 
 // Both lists go from the oldest far-end sample to the newest, so the last coefficient is the one
 // for an echo with no delay.
@@ -25,20 +32,59 @@ pub fn Canceller.new(settings: Settings) -> Canceller {
   }
 }
 
-// Returns the residual of the recordings' next block.
-pub fn Canceller.process_block(edit self, far_end: [i16], microphone: [i16]) -> List<i16> {
+pub data Processed { residual: List<i16>, is_double_talk: Bool }
+
+// Processes the recordings' next block. The detector sees all of it before the filter does, so a
+// talker who begins in the middle of a block freezes the whole of it.
+pub fn Canceller.process_block(edit self, far_end: [i16], microphone: [i16]) -> Processed {
   require far_end.size == microphone.size, microphone.size <= block_size
-  claim result.size == microphone.size
+  claim result.residual.size == microphone.size
+  claim if result.is_double_talk { identical(@coefficients, old @coefficients) }
 
   // Every far-end sample whose echo the filter can find in this block.
   window = @history + far_end
-  residual = adapt(edit @coefficients, @settings.step_size, window.map(x => F64(x)), microphone)
+  is_double_talk = has_near_end_talker(window, microphone, @settings.double_talk_threshold)
+  inputs = window.map(sample => F64(sample))
+  residual = if is_double_talk {
+    subtract_echo(@coefficients, inputs, microphone)
+  } else {
+    subtract_echo_and_adapt(edit @coefficients, @settings.step_size, inputs, microphone)
+  }
+
   @history = copy window[far_end.size..]
-  residual
+  Processed { residual, is_double_talk }
 }
 
-// Subtracts the estimated echo from each sample, and updates the coefficients after each.
-fn adapt(edit coefficients: [F64], step_size: F64, window: [F64], microphone: [i16]) -> List<i16> {
+// Geigel's detector: someone is talking if the microphone is louder than an echo could be.
+fn has_near_end_talker(window: [i16], microphone: [i16], threshold: Threshold) -> Bool {
+  F64(peak(microphone)) > threshold * F64(peak(window))
+}
+
+fn peak(samples: [i16]) -> Int {
+  claim every sample in samples { Int(sample).abs() <= result }
+  claim result == 0 or any sample in samples { Int(sample).abs() == result }
+
+  var loudest = 0
+  for sample in samples { loudest = max(loudest, Int(sample).abs()) }
+  loudest
+}
+
+fn subtract_echo(coefficients: [F64], window: [F64], microphone: [i16]) -> List<i16> {
+  require window.size == coefficients.size - 1 + microphone.size
+  claim result.size == microphone.size
+
+  List.filled_by(microphone.size, at => {
+    to_sample(F64(microphone[at]) - math.dot(coefficients, window[at..at + coefficients.size]))
+  })
+}
+
+// Updates the coefficients after each sample.
+fn subtract_echo_and_adapt(
+  edit coefficients: [F64],
+  step_size: F64,
+  window: [F64],
+  microphone: [i16],
+) -> List<i16> {
   require coefficients.size >= 1, window.size == coefficients.size - 1 + microphone.size
   claim result.size == microphone.size
 

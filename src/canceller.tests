@@ -1,12 +1,13 @@
-import ./signals { echo_of, is_rounding_of, noise, plain_residual, silence }
+import ./signals { echo_of, is_rounding_of, noise, plain_residual, silence, with_talker }
 
-const usual = Settings { filter_length: 8, step_size: 0.5 }
+const usual = Settings { filter_length: 8, step_size: 0.5, double_talk_threshold: 0.5 }
+const never_frozen = Settings { ..usual, double_talk_threshold: 1e9 }
 
 fn Canceller.residual_of(edit self, far_end: [i16], microphone: [i16]) -> List<i16> {
   var residual = List<i16>()
   for from in 0..microphone.size by block_size {
     upto = min(from + block_size, microphone.size)
-    residual.append(@process_block(far_end[from..upto], microphone[from..upto]))
+    residual.append(@process_block(far_end[from..upto], microphone[from..upto]).residual)
   }
 
   residual
@@ -18,7 +19,7 @@ expect [-32_768.5, -65_536.0, -1e300].all(value => to_sample(value) == -32_768)
 
 test "one tap, worked by hand" {
   // The coefficient goes from 0 to 1 * 20 * 3 / (9 + 1) = 6, and then to 6 - 2 * 2 / (4 + 1) = 5.2.
-  var canceller = Canceller(Settings { ..usual, filter_length: 1, step_size: 1.0 })
+  var canceller = Canceller(Settings { ..never_frozen, filter_length: 1, step_size: 1.0 })
   expect canceller.residual_of([3, 2, 4], [20, 10, 0]) == [20, -2, -21]
 }
 
@@ -37,7 +38,7 @@ test "it learns the room, and removes the echo" {
 test "a residual that's too loud is clamped" {
   // The filter learns to copy the far end, and then the microphone hears the opposite.
   loud = List.filled(256, i16(30_000))
-  var canceller = Canceller(Settings { ..usual, filter_length: 1, step_size: 0.1 })
+  var canceller = Canceller(Settings { ..never_frozen, filter_length: 1, step_size: 0.1 })
   _ = canceller.residual_of(loud, loud)
   expect canceller.residual_of([30_000, -30_000], [-30_000, 30_000]) == [-32_768, 32_767]
 }
@@ -52,9 +53,15 @@ type Taps = Int where 1 <= it <= 40
 test "it agrees with the plain canceller on any samples" (
   taps: Taps,
   step_size: StepSize,
+  threshold: Threshold,
   pairs: List<(i16, i16)>,
 ) {
-  settings = Settings { filter_length: taps, step_size }
+  settings = Settings {
+    filter_length: taps,
+    step_size,
+    double_talk_threshold: each(threshold, 1e9),
+  }
+
   (far_end, microphone) = (pairs.map(pair => pair.0), pairs.map(pair => pair.1))
   var canceller = Canceller(settings)
   residual = canceller.residual_of(far_end, microphone)
@@ -68,3 +75,47 @@ test "it agrees with the plain canceller across blocks" {
   residual = canceller.residual_of(far_end, echo_of(far_end))
   expect is_rounding_of(residual, plain_residual(settings, far_end, echo_of(far_end)))
 }
+
+test "it agrees with the plain canceller through double-talk" {
+  settings = Settings { ..usual, filter_length: each(7, 300) }
+  far_end = noise(1200, 10_000)
+  microphone = with_talker(echo_of(far_end), 500, 600)
+  var canceller = Canceller(settings)
+  residual = canceller.residual_of(far_end, microphone)
+  expect is_rounding_of(residual, plain_residual(settings, far_end, microphone))
+}
+
+test "a talker freezes the filter for the whole block, and comes through with no echo" {
+  far_end = noise(1024, 10_000)
+  microphone = with_talker(echo_of(far_end), 700, 768)
+  var canceller = Canceller(usual)
+  _ = canceller.residual_of(far_end[..512], microphone[..512])
+  learned = copy canceller.coefficients
+
+  frozen = canceller.process_block(far_end[512..768], microphone[512..768])
+  expect frozen.is_double_talk and canceller.coefficients == learned
+  for n, voice in with_talker(silence(256), 188, 256) {
+    expect (frozen.residual[n] - voice).abs() <= 2
+  }
+
+  after = canceller.process_block(far_end[768..], microphone[768..])
+  expect not after.is_double_talk and canceller.coefficients != learned
+}
+
+test "an echo isn't a talker for as long as the filter reaches back" {
+  // The far end clicks 7 samples before the second block, and its echo is that block's first
+  // sample.
+  var far_end = silence(256)
+  far_end[249] = 1000
+  for (filter_length, is_double_talk) in [(8, false), (7, true)] {
+    var canceller = Canceller(Settings { ..usual, filter_length })
+    _ = canceller.process_block(far_end, silence(256))
+    expect canceller.process_block([0], [100]).is_double_talk == is_double_talk
+  }
+}
+
+expect not has_near_end_talker([-1000], [500], 0.5)  // A tie is echo.
+expect has_near_end_talker([1000], [-501], 0.5)
+expect has_near_end_talker([32_767], [-32_768], 1.0)
+expect has_near_end_talker([0], [1], F64.max_value())
+expect not has_near_end_talker([0], [0], 0.5)

@@ -20,9 +20,32 @@ pub fn echo_of(far_end: [i16]) -> List<i16> {
 
 fn sample_at(samples: [i16], n: Int) -> Int { Int(samples.get(n) else 0) }
 
+// Adds a loud talker to the samples from `from` up to `upto`.
+pub fn with_talker(take samples: List<i16>, from: Size, upto: Size) -> List<i16> {
+  for i, voice in noise(upto - from, 20_000, seed: 2) { samples[from + i] += voice }
+  samples
+}
+
+// Whether each block of 256 samples is double-talk, as README.md defines it.
+pub fn plain_flags(settings: Settings, far_end: [i16], microphone: [i16]) -> List<Bool> {
+  var flags = List<Bool>()
+  for start in 0..microphone.size by 256 {
+    end = min(start + 256, microphone.size)
+    var limit = 0.0
+    for n in start - settings.filter_length + 1..end {
+      limit = max(limit, settings.double_talk_threshold * F64(sample_at(far_end, n)).abs())
+    }
+
+    flags.push(microphone[start..end].any(heard => F64(heard).abs() > limit))
+  }
+
+  flags
+}
+
 // The textbook's equations, a sample at a time, with `weights[k]` for a delay of k.
 pub fn plain_residual(settings: Settings, far_end: [i16], microphone: [i16]) -> List<F64> {
   taps = settings.filter_length
+  flags = plain_flags(settings, far_end, microphone)
   var weights = List.filled(taps, 0.0), residual = List<F64>()
   for n, heard in microphone {
     inputs = List.filled_by(taps, k => F64(sample_at(far_end, n - k)))
@@ -33,11 +56,11 @@ pub fn plain_residual(settings: Settings, far_end: [i16], microphone: [i16]) -> 
     }
 
     error = F64(heard) - estimate
+    residual.push(error.clamp(-32_768.0, 32_767.0))
+    if flags[n / 256] { continue }
     for k in 0..taps {
       weights[k] += settings.step_size * error * inputs[k] / energy
     }
-
-    residual.push(error.clamp(-32_768.0, 32_767.0))
   }
 
   residual
