@@ -1,5 +1,6 @@
 // The echo canceller: a normalized least-mean-squares filter that works a block at a time.
 import math
+import ./report { Block }
 
 pub const block_size = 256
 
@@ -32,11 +33,32 @@ pub fn Canceller.new(settings: Settings) -> Canceller {
   }
 }
 
-pub data Processed { residual: List<i16>, is_double_talk: Bool }
+pub data Output { residual: List<i16> = [], blocks: List<Block> = [] }
 
-// Processes the recordings' next block. The detector sees all of it before the filter does, so a
-// talker who begins in the middle of a block freezes the whole of it.
-pub fn Canceller.process_block(edit self, far_end: [i16], microphone: [i16]) -> Processed {
+// Processes the recordings' next stretch. Each but the last should be a whole number of blocks.
+pub fn Canceller.process(edit self, far_end: [i16], microphone: [i16]) -> Output {
+  require far_end.size == microphone.size
+  claim result.residual.size == microphone.size
+  claim result.blocks.size == microphone.size.ceil_div(256)
+
+  var output = Output {}
+  for index in 0..microphone.size.ceil_div(block_size) {
+    from = index * block_size
+    upto = min(from + block_size, microphone.size)
+    Processed { residual, is_double_talk } =
+      @process_block(far_end[from..upto], microphone[from..upto])
+    output.blocks.push(Block.measure(microphone[from..upto], residual, is_double_talk))
+    output.residual.extend(residual)
+  }
+
+  output
+}
+
+data Processed { residual: List<i16>, is_double_talk: Bool }
+
+// The detector sees all of a block before the filter does, so a talker who begins in the middle of
+// one freezes the whole of it.
+fn Canceller.process_block(edit self, far_end: [i16], microphone: [i16]) -> Processed {
   require far_end.size == microphone.size, microphone.size <= block_size
   claim result.residual.size == microphone.size
   claim if result.is_double_talk { identical(@coefficients, old @coefficients) }

@@ -1,16 +1,12 @@
-import ./signals { echo_of, is_rounding_of, noise, plain_residual, silence, with_talker }
+import ./signals {
+  echo_of, is_rounding_of, noise, plain_flags, plain_residual, silence, with_talker,
+}
 
 const usual = Settings { filter_length: 8, step_size: 0.5, double_talk_threshold: 0.5 }
 const never_frozen = Settings { ..usual, double_talk_threshold: 1e9 }
 
 fn Canceller.residual_of(edit self, far_end: [i16], microphone: [i16]) -> List<i16> {
-  var residual = List<i16>()
-  for from in 0..microphone.size by block_size {
-    upto = min(from + block_size, microphone.size)
-    residual.append(@process_block(far_end[from..upto], microphone[from..upto]).residual)
-  }
-
-  residual
+  @process(far_end, microphone).residual
 }
 
 expect [0.49, 0.5, -0.5, 1.5, -2.4].map(to_sample) == [0, 1, -1, 2, -2]
@@ -119,3 +115,27 @@ expect has_near_end_talker([1000], [-501], 0.5)
 expect has_near_end_talker([32_767], [-32_768], 1.0)
 expect has_near_end_talker([0], [1], F64.max_value())
 expect not has_near_end_talker([0], [0], 0.5)
+
+test "each block is reported, including a short last one" {
+  far_end = noise(1100, 10_000)
+  var microphone = with_talker(echo_of(far_end), 511, 600), canceller = Canceller(usual)
+  microphone[768..1024].fill(0)
+
+  blocks = canceller.process(far_end, microphone).blocks
+  expect blocks.map(block => block.is_double_talk) == plain_flags(usual, far_end, microphone)
+  expect blocks.map(block => block.is_double_talk) == [false, true, true, false, false]
+  expect blocks.map(block => block.erle() is none) == [false, false, false, true, false]
+}
+
+test "it doesn't matter at which block a recording is split" {
+  far_end = noise(1100, 10_000)
+  microphone = with_talker(echo_of(far_end), 600, 700)
+  var at_once = Canceller(usual), in_parts = Canceller(usual)
+  whole = at_once.process(far_end, microphone)
+
+  at = each(0..=4) * block_size
+  first = in_parts.process(far_end[..at], microphone[..at])
+  rest = in_parts.process(far_end[at..], microphone[at..])
+  expect first.residual + rest.residual == whole.residual
+  expect first.blocks + rest.blocks == whole.blocks
+}

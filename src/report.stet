@@ -1,0 +1,54 @@
+// How well the echo was cancelled, as echo return loss enhancement (ERLE).
+
+// A Decimal has no infinity and no NaN.
+pub type Decibels = Decimal(2)
+
+// A sum of squared samples.
+pub type Energy = Size
+
+pub data Block { microphone_energy: Energy, residual_energy: Energy, is_double_talk: Bool }
+
+pub fn Block.measure(microphone: [i16], residual: [i16], is_double_talk: Bool) -> Block {
+  claim (result.erle() is none) == microphone.all(sample => sample == 0)
+  claim result.is_double_talk == is_double_talk
+
+  Block { microphone_energy: energy(microphone), residual_energy: energy(residual), is_double_talk }
+}
+
+fn energy(samples: [i16]) -> Energy {
+  claim (result == 0) == samples.all(sample => sample == 0)
+
+  var total = 0
+  for sample in samples { total += Int(sample) * Int(sample) }
+  total
+}
+
+pub fn Block.erle(self) -> Decibels? { erle(@microphone_energy, @residual_energy) }
+
+// Returns none if the microphone is silent. A silent residual counts as the least energy that any
+// sound has, so that a perfect cancellation gets a high figure and not an infinite one.
+fn erle(microphone: Energy, residual: Energy) -> Decibels? {
+  claim (result is none) == (microphone == 0)
+
+  if microphone == 0 { return none }
+  ratio = F64(microphone) / F64(max(residual, 1))
+  some(
+    Decibels.from_float(10.0 * ratio.log10(), :half_even)
+      else panic("the ratio is finite and above 0")
+  )
+}
+
+pub data Summary { blocks: Size, double_talk_blocks: Size, erle_db: Decibels? }
+
+// The ERLE leaves out double-talk, where the residual is meant to keep the talker's voice.
+pub fn summarize(blocks: [Block]) -> Summary {
+  echo_only = blocks.filter(block => not block.is_double_talk)
+  Summary {
+    blocks: blocks.size,
+    double_talk_blocks: blocks.size - echo_only.size,
+    erle_db: erle(
+      echo_only.sum(block => block.microphone_energy),
+      echo_only.sum(block => block.residual_energy),
+    ),
+  }
+}

@@ -1,0 +1,33 @@
+fn erle_of(microphone: [i16], residual: [i16]) -> Decibels? {
+  Block.measure(microphone, residual, false).erle()
+}
+
+expect erle_of([300, -400], [3, 4]) == 40.00
+expect erle_of([2], [1]) == 6.02
+expect erle_of([5], [-5]) == 0.00
+expect erle_of([1], [10]) == -20.00
+
+test "a silent microphone has no ERLE, whatever the residual is" (residual: [i16; 2]) {
+  expect erle_of([0, 0], residual) is none
+}
+
+test "a silent residual has a finite ERLE" {
+  expect erle_of([1000, 0], [0, 0]) == 60.00
+  expect erle_of(List.filled(256, i16(-32_768)), List.filled(256, i16(0))) == 114.39
+}
+
+test "any energies with some sound have an ERLE in range" (microphone: Energy, residual: Energy) {
+  if microphone > 0 {
+    expect erle(microphone, residual) is some(found) and found.abs() <= 168.58
+  }
+}
+
+test "the summary adds up the energy outside double-talk" {
+  quiet = Block { microphone_energy: 100, residual_energy: 9, is_double_talk: false }
+  loud = Block { microphone_energy: 900, residual_energy: 1, is_double_talk: false }
+  talk = Block { microphone_energy: 5000, residual_energy: 5000, is_double_talk: true }
+  expect summarize([quiet, talk, loud])
+    == Summary { blocks: 3, double_talk_blocks: 1, erle_db: 20.00 }
+  expect summarize([talk]) == Summary { blocks: 1, double_talk_blocks: 1, erle_db: none }
+  expect summarize([]) == Summary { blocks: 0, double_talk_blocks: 0, erle_db: none }
+}
