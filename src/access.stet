@@ -3,11 +3,11 @@
 //
 // An engineer may do anything with their own rows, and nothing with anyone else's.
 
-import error
 import server/http
 import server/private_rows { Private, Reader }
 import server/saved_state { Tx }
 import ./recording { Recording }
+import ./run { Run }
 import ./state { State }
 
 // Who is asking. The field is private, so that handlers can't test a role or read a row themselves.
@@ -40,7 +40,8 @@ pub fn Viewer.open<T: Copy + Owned>(self, stored: Private<T>) -> T? {
   stored.read(@reader)
 }
 
-// Someone else's recording gets 404, as if it didn't exist.
-pub fn find_recording(state: State, viewer: Viewer, name: Str) -> Recording {
-  error.found(viewer.open(error.found(state.recordings.get(viewer.key(name)))))
+pub fn Viewer.recording(self, state: State, name: Str) -> Recording? {
+  @open(try state.recordings.get(@key(name)))
 }
+
+pub fn Viewer.run(self, state: State, id: Str) -> Run? { @open(try state.runs.get(@key(id))) }

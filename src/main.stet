@@ -13,6 +13,7 @@ import server/saved_state
 import ./access
 import ./accounts
 import ./recordings
+import ./runs
 import ./state { database }
 
 // A saved row can only be read for its owner, once they've signed in or in a change that's made for
@@ -24,6 +25,7 @@ claim never uses private_rows.read_as except [access.viewer_for, access.writer_f
 fn add_routes(edit router: http.Router<Text>) {
   accounts.add_routes(edit router)
   recordings.add_routes(edit router)
+  runs.add_routes(edit router)
   router.health("/healthz", () => true)
 }
 

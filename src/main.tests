@@ -3,7 +3,7 @@ import server/access_test { Customer }
 import server/request_search
 import server/scenarios { anonymous, day, wait }
 import server/two_worlds
-import ./scenes { file_of, log_in, sign_up, upload }
+import ./scenes { file_of, log_in, run_body, sign_up, upload }
 
 with scenarios
 
@@ -13,6 +13,8 @@ fn with_server(scenario: fn()) { scenarios.run(main, scenario) }
 fn set_up_customer(name: Str) -> Customer {
   (owner, spare) = (sign_up(name), log_in(name))
   expect upload(owner, "{name}-far", file_of([100, 50])).status() == 201
+  expect upload(owner, "{name}-mic", file_of([20, 10])).status() == 201
+  expect owner.post("/runs", run_body("{name}-far", "{name}-mic")).status() == 202
   Customer { people: [owner], leavers: [(spare, spare.new_request("POST", "/logout", ""))] }
 }
 
@@ -27,14 +29,13 @@ test "no sequence of requests breaks a rule" (seed: request_search.Seed) {
 }
 
 // Ann uploads in only one of two worlds, and the others must be sent the same replies in both.
-test "nobody else can tell that Ann has a recording" {
+test "nobody else can tell that Ann has a recording and a run" {
   two_worlds.run(with_server, worlds => {
     (ann, bo) = (set_up_customer("ann").people[0], set_up_customer("bo").people[0])
-    _ = worlds.secretly(
-      owner: ann,
-      outsiders: [bo, anonymous()],
-      () => upload(ann, "prototype", file_of([1, 2])),
-    )
+    _ = worlds.secretly(owner: ann, outsiders: [bo, anonymous()], () => {
+      expect upload(ann, "prototype", file_of([1, 2])).status() == 201
+      ann.post("/runs", run_body("prototype", "prototype"))
+    })
   })
 }
 

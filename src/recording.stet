@@ -20,3 +20,10 @@ pub fn Recording.of(header: Header, take file: File) -> Recording? {
   if file.blob.size != header.file_size() { return none }
   Recording { header, file }
 }
+
+// Says which recording something was made from, without keeping its file.
+pub data Description { name: Text, header: Header, sha256: Text }
+
+pub fn Recording.describe(self, name: Str) -> Description {
+  Description { name, header: @header, sha256: @file.sha256 }
+}

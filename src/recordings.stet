@@ -11,7 +11,7 @@ import server/verbs { Verbs }
 import ./access
 import ./paging { PageQuery }
 import ./pcm
-import ./recording { Recording }
+import ./recording { Description, Recording }
 import ./state { database, RecordingName, State }
 
 pub fn add_routes(edit router: http.Router<Text>) {
@@ -26,9 +26,9 @@ pub fn add_routes(edit router: http.Router<Text>) {
 
 pub data RecordingView is Json { name: Text, sample_rate: Int, sample_count: Int, sha256: Text }
 
-pub fn view(name: Str, recorded: Recording) -> RecordingView {
-  pcm.Header { sample_rate, sample_count } = recorded.header
-  RecordingView { name, sample_rate, sample_count, sha256: recorded.file.sha256 }
+pub fn view(shown: Description) -> RecordingView {
+  pcm.Header { sample_rate, sample_count } = shown.header
+  RecordingView { name: shown.name, sample_rate, sample_count, sha256: shown.sha256 }
 }
 
 // `attachments.receive` would store the body without showing us its header, so this reads that
@@ -62,16 +62,17 @@ fn save(edit state: State, tx: Tx, name: Str, header: pcm.Header, file: File) ->
   )
 
   viewer = access.writer_for(tx)
-  if state.recordings.get(viewer.key(name)) is some(stored) {
-    if viewer.open(stored)?.file.sha256 != file.sha256 {
+  reply = view(uploaded.describe(name))
+  if viewer.recording(state, name) is some(existing) {
+    if existing.file.sha256 != file.sha256 {
       fail error.conflict("You have another recording by that name.", code: "name_in_use")
     }
 
-    return http.json_of(200, view(name, uploaded))
+    return http.json_of(200, reply)
   }
 
   state.recordings.insert(viewer.key(name), Private(tx.user_id, uploaded))
-  http.json_of(201, view(name, uploaded))
+  http.json_of(201, reply)
 }
 
 data RecordingPage { recordings: List<RecordingView>, next: Text? }
@@ -82,7 +83,7 @@ fn list(caller: SignedIn<Text>, request: Request, wanted: PageQuery) -> Recordin
     viewer = access.viewer_for(caller)
     rows = state.recordings.all().under(viewer.owner())
     page = rows.page(wanted.from, wanted.limit, ((_, name), stored) => {
-      view(name, try viewer.open(stored))
+      view((try viewer.open(stored)).describe(name))
     })
 
     RecordingPage { recordings: page.items, next: page.next }
@@ -90,14 +91,14 @@ fn list(caller: SignedIn<Text>, request: Request, wanted: PageQuery) -> Recordin
 }
 
 fn download(caller: SignedIn<Text>, edit out: http.Stream, name: RecordingName, request: Request) {
-  found = access.find_recording(database.state(), access.viewer_for(caller), name)
+  found = error.found(access.viewer_for(caller).recording(database.state(), name))
   attachments.send(request, database.upload_folder(), found.file, pcm.media_type, name, edit out)
 }
 
 fn delete(caller: SignedIn<Text>, request: Request, name: RecordingName) -> Response {
   database.write(request, caller, (state, tx) => {
     viewer = access.writer_for(tx)
-    _ = access.find_recording(state, viewer, name)
+    _ = error.found(viewer.recording(state, name))
     state.recordings.remove(viewer.key(name))
     http.empty(204)
   })

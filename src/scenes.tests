@@ -22,3 +22,17 @@ pub fn file_of(samples: [i16], rate: u32 = 8000) -> List<u8> {
 pub fn upload(client: TestClient, name: Str, bytes: [u8]) -> Reply {
   client.call_with_bytes("PUT", "/recordings/{name}", bytes)
 }
+
+// The settings are JSON, so that a test can send what no number of ours can hold.
+pub fn run_body(
+  far_end: Str,
+  microphone: Str,
+  filter_length: Str = "8",
+  step_size: Str = "0.5",
+  threshold: Str = "0.5",
+) -> Text {
+  """
+    \{"far_end": "{far_end}", "microphone": "{microphone}", "filter_length": {filter_length},
+    "step_size": {step_size}, "double_talk_threshold": {threshold}}
+    """
+}

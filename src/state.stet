@@ -4,6 +4,7 @@ import server/private_rows { Private }
 import server/saved_state { Tx }
 import server/store
 import ./recording { Recording }
+import ./run { Run }
 
 pub type RecordingName = Text where 1 <= it.size <= 200
 
@@ -12,6 +13,8 @@ pub type RecordingName = Text where 1 <= it.size <= 200
 pub type State {
   // By owner and name.
   pub recordings: store.Table<(Text, Text), Private<Recording>> = store.Table(),
+  // By owner and id.
+  pub runs: store.Table<(Text, Text), Private<Run>> = store.Table(),
 }
 
 pub State is store.Tables
@@ -20,8 +23,9 @@ pub const database = saved_state.Database<State>.new()
 
 // Deletes a removed member's rows, and so their files. The library calls it as that member.
 pub fn State.remove_member(edit self, edit tx: Tx, _member_id: Str) {
-  State { recordings: _ } = self  // A new table won't compile until it's listed here.
+  State { recordings: _, runs: _ } = self  // A new table won't compile until it's listed here.
   _ = @recordings.remove_range(:under(tx.user_id))
+  _ = @runs.remove_range(:under(tx.user_id))
 }
 
 // Whether every row that changed is under the user's key, and readable only by them.
@@ -50,7 +54,7 @@ pub State is saved_state.Stored {
   // This runs after every change, whichever route or job made it. If a rule is broken, nothing is
   // saved.
   fn rules(before: State, after: State, edit tx: Tx) {
-    State { recordings } = after  // A new table won't compile until it's listed here.
+    State { recordings, runs } = after  // A new table won't compile until it's listed here.
 
     tx.guard_rule(
       "an engineer can change only their own recordings",
@@ -61,6 +65,17 @@ pub State is saved_state.Stored {
       "an engineer has at most 10,000 recordings",
       is_within_limit(before.recordings, recordings, tx.user_id),
       message: "You have too many recordings.",
+    )
+
+    tx.guard_rule(
+      "an engineer can change only their own runs",
+      changes_only_own(before.runs, runs, tx.user_id),
+    )
+
+    tx.guard_rule(
+      "an engineer has at most 10,000 runs",
+      is_within_limit(before.runs, runs, tx.user_id),
+      message: "You have too many runs.",
     )
   }
 }

@@ -1,0 +1,50 @@
+// One pass of the canceller over two recordings, as it's stored.
+import server/store
+import ./canceller { Settings }
+import ./recording { Description, Recording }
+
+// Two recordings that can be run together.
+pub type Inputs { pub readonly far_end: Recording, pub readonly microphone: Recording }
+  claim @far_end.header.sample_rate == @microphone.header.sample_rate
+
+pub Inputs is store.Row
+
+// Returns none if the sample rates differ.
+pub fn Inputs.of(take far_end: Recording, take microphone: Recording) -> Inputs? {
+  claim (result is not none) == (far_end.header.sample_rate == microphone.header.sample_rate)
+  claim if result is some(inputs) {
+    inputs.far_end == far_end and inputs.microphone == microphone
+  }
+
+  if far_end.header.sample_rate != microphone.header.sample_rate { return none }
+  Inputs { far_end, microphone }
+}
+
+// A pending run holds its inputs' files, so deleting a recording can't spoil it.
+pub type Progress = pending(Inputs)
+
+pub type Run {
+  pub readonly far_end: Description,
+  pub readonly microphone: Description,
+  pub readonly settings: Settings,
+  pub readonly created_at: Moment,
+  pub readonly progress: Progress,
+}
+
+pub Run is store.Row
+
+pub fn Run.new(
+  far_end_name: Str,
+  microphone_name: Str,
+  take inputs: Inputs,
+  settings: Settings,
+  now: Moment,
+) -> Run {
+  Run {
+    far_end: inputs.far_end.describe(far_end_name),
+    microphone: inputs.microphone.describe(microphone_name),
+    settings,
+    created_at: now,
+    progress: :pending(inputs),
+  }
+}

@@ -1,0 +1,99 @@
+// The routes for each engineer's runs.
+import error
+import json { Json }
+import server/http { Accepted, Reply, Request, Response, SignedIn }
+import server/private_rows { Private }
+import server/verbs { Verbs }
+import ./access
+import ./canceller { FilterLength, Settings, StepSize, Threshold }
+import ./paging { PageQuery }
+import ./recordings { RecordingView }
+import ./run { Inputs, Run }
+import ./state { database, RecordingName }
+
+pub fn add_routes(edit router: http.Router<Text>) {
+  router.write("POST /runs", create)
+  router.read("GET /runs", list)
+  router.read("GET /runs/:id", show)
+  router.write("DELETE /runs/:id", delete)
+}
+
+type Status = pending
+
+data RunView is Json {
+  id: Text,
+  status: Status,
+  created_at: Moment,
+  far_end: RecordingView,
+  microphone: RecordingView,
+  settings: Settings,
+}
+
+fn view(id: Str, shown: Run) -> RunView {
+  RunView {
+    id,
+    status: :pending,
+    created_at: shown.created_at,
+    far_end: recordings.view(shown.far_end),
+    microphone: recordings.view(shown.microphone),
+    settings: shown.settings,
+  }
+}
+
+data NewRun is Json {
+  far_end: RecordingName,
+  microphone: RecordingName,
+  filter_length: FilterLength,
+  step_size: StepSize,
+  double_talk_threshold: Threshold,
+}
+
+fn create(caller: SignedIn<Text>, request: Request, new: NewRun) -> Response {
+  NewRun { filter_length, step_size, double_talk_threshold, .. } = new
+  settings = Settings { filter_length, step_size, double_talk_threshold }
+
+  database.write(request, caller, (state, tx) => {
+    viewer = access.writer_for(tx)
+    far_end = error.check_field("far_end", viewer.recording(state, new.far_end), unknown_name)
+    microphone =
+      error.check_field("microphone", viewer.recording(state, new.microphone), unknown_name)
+    inputs = Inputs.of(far_end, microphone) else fail error.bad_request(
+      "The two recordings have different sample rates.",
+      code: "rate_mismatch",
+    )
+
+    id = tx.new_id()
+    created = Run(new.far_end, new.microphone, inputs, settings, tx.now)
+    state.runs.insert(viewer.key(id), Private(tx.user_id, created))
+    Accepted(view(id, created)).respond()
+  })
+}
+
+const unknown_name: Literal = "isn't one of your recordings"
+
+data RunPage { runs: List<RunView>, next: Text? }
+RunPage is Json { writes_null = true }
+
+// The newest come first.
+fn list(caller: SignedIn<Text>, request: Request, wanted: PageQuery) -> RunPage {
+  database.read(request, state => {
+    viewer = access.viewer_for(caller)
+    rows = state.runs.all().under(viewer.owner()).reversed()
+    page =
+      rows.page(wanted.from, wanted.limit, ((_, id), stored) => view(id, try viewer.open(stored)))
+    RunPage { runs: page.items, next: page.next }
+  })
+}
+
+fn show(caller: SignedIn<Text>, id: Str) -> RunView {
+  view(id, error.found(access.viewer_for(caller).run(database.state(), id)))
+}
+
+fn delete(caller: SignedIn<Text>, request: Request, id: Str) -> Response {
+  database.write(request, caller, (state, tx) => {
+    viewer = access.writer_for(tx)
+    _ = error.found(viewer.run(state, id))
+    state.runs.remove(viewer.key(id))
+    http.empty(204)
+  })
+}

@@ -1,0 +1,79 @@
+import server/scenarios { TestClient }
+import ./main
+import ./scenes { file_of, run_body, sign_up, upload }
+
+with scenarios
+
+// Ann, with the recordings "far" and "mic".
+fn ann_with(far_end: [i16], microphone: [i16]) -> TestClient {
+  ann = sign_up("ann")
+  expect upload(ann, "far", file_of(far_end)).status() == 201
+  expect upload(ann, "mic", file_of(microphone)).status() == 201
+  ann
+}
+
+test "a run shows what it was asked to do, until it's deleted" {
+  scenarios.run(main.main, () => {
+    ann = ann_with([1, 2, 3], [1, 2])
+    accepted = ann.post("/runs", run_body("far", "mic"))
+    expect accepted.status() == 202 and accepted.text_at("status") == "pending"
+
+    path = "/runs/{accepted.text_at("id")}"
+    shown = ann.get(path)
+    expect shown.text_at("far_end.name") == "far" and shown.int_at("microphone.sample_count") == 2
+    expect shown.json_at("settings")
+      == `{"filter_length":8,"step_size":0.5,"double_talk_threshold":0.5}`
+
+    expect ann.delete(path).status() == 204
+    expect ann.get(path).status() == 404 and ann.delete(path).status() == 404
+  })
+}
+
+test "recordings with different sample rates are refused" {
+  scenarios.run(main.main, () => {
+    ann = ann_with([1], [1])
+    expect upload(ann, "wideband", file_of([1], rate: 16_000)).status() == 201
+    for body in [run_body("far", "wideband"), run_body("wideband", "mic")] {
+      reply = ann.post("/runs", body)
+      expect reply.status() == 400 and reply.text_at("error") == "rate_mismatch"
+    }
+
+    expect ann.get("/runs").int_at("runs.size") == 0
+  })
+}
+
+test "a setting that's out of range, or an unknown recording, is refused by name" {
+  scenarios.run(main.main, () => {
+    ann = ann_with([1], [1])
+    refused: List<(Text, Text)> = [
+      ("far_end", run_body("other", "mic")),
+      ("microphone", run_body("far", "other")),
+      ("filter_length", run_body("far", "mic", filter_length: "0")),
+      ("filter_length", run_body("far", "mic", filter_length: "32769")),
+      ("step_size", run_body("far", "mic", step_size: "0")),
+      ("step_size", run_body("far", "mic", step_size: "2")),
+      ("double_talk_threshold", run_body("far", "mic", threshold: "0")),
+      ("double_talk_threshold", run_body("far", "mic", threshold: "1e999")),
+    ]
+
+    for (field, body) in refused {
+      reply = ann.post("/runs", body)
+      expect reply.status() == 400 and reply.text_at("field") == field
+    }
+
+    expect sign_up("bo").post("/runs", run_body("far", "mic")).status() == 400
+  })
+}
+
+test "runs are listed newest first, and a repeated request adds none" {
+  scenarios.run(main.main, () => {
+    ann = ann_with([1], [1])
+    ids = ["a", "b", "a"].map(key => {
+      ann.with_header("idempotency-key", key).post("/runs", run_body("far", "mic")).text_at("id")
+    })
+
+    listed = ann.get("/runs")
+    expect listed.int_at("runs.size") == 2 and ids[0] == ids[2]
+    expect listed.text_at("runs.0.id") == ids[1] and listed.text_at("runs.1.id") == ids[0]
+  })
+}
