@@ -5,7 +5,7 @@
 
 import server/http
 import server/private_rows { Private, Reader }
-import server/saved_state { Tx }
+import server/saved_state { Operator, Tx }
 import ./recording { Recording }
 import ./run { Run }
 import ./state { State }
@@ -25,6 +25,13 @@ pub fn writer_for(tx: Tx) -> Viewer {
   claim result.reader.owner == tx.user_id
 
   Viewer { reader: private_rows.read_as(tx.user_id) }
+}
+
+// For background work on an engineer's run. No route has an Operator.
+pub fn worker_for(_operator: Operator, owner: Str) -> Viewer {
+  claim result.reader.owner == owner
+
+  Viewer { reader: private_rows.read_as(owner) }
 }
 
 // The engineer whose rows the viewer works with.

@@ -15,17 +15,23 @@ import ./accounts
 import ./recordings
 import ./runs
 import ./state { database }
+import ./worker
 
-// A saved row can only be read for its owner, once they've signed in or in a change that's made for
-// them. That takes this claim and those in src/access.stet.
+// A saved row can only be read for its owner, once they've signed in, in a change that's made for
+// them, or by the worker. That takes this claim and those in src/access.stet.
 // - It trusts sign-in, and doesn't cover another program that opens the same data.
 // - It doesn't follow a row once that's been read, and it doesn't hide keys or counts.
-claim never uses private_rows.read_as except [access.viewer_for, access.writer_for]
+claim never uses private_rows.read_as except [
+  access.viewer_for,
+  access.writer_for,
+  access.worker_for,
+]
 
 fn add_routes(edit router: http.Router<Text>) {
   accounts.add_routes(edit router)
   recordings.add_routes(edit router)
   runs.add_routes(edit router)
+  worker.add_to(edit router)
   router.health("/healthz", () => true)
 }
 

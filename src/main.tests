@@ -3,7 +3,7 @@ import server/access_test { Customer }
 import server/request_search
 import server/scenarios { anonymous, day, wait }
 import server/two_worlds
-import ./scenes { file_of, log_in, run_body, sign_up, upload }
+import ./scenes { file_of, log_in, run_body, sign_up, upload, wait_for }
 
 with scenarios
 
@@ -14,7 +14,8 @@ fn set_up_customer(name: Str) -> Customer {
   (owner, spare) = (sign_up(name), log_in(name))
   expect upload(owner, "{name}-far", file_of([100, 50])).status() == 201
   expect upload(owner, "{name}-mic", file_of([20, 10])).status() == 201
-  expect owner.post("/runs", run_body("{name}-far", "{name}-mic")).status() == 202
+  id = owner.post("/runs", run_body("{name}-far", "{name}-mic")).text_at("id")
+  _ = wait_for(owner, "/runs/{id}", "done")
   Customer { people: [owner], leavers: [(spare, spare.new_request("POST", "/logout", ""))] }
 }
 

@@ -37,3 +37,16 @@ pub fn Header.to_bytes(self) -> List<u8> {
 pub fn offset_of(index: SampleCount) -> Size { header_size + sample_size * index }
 
 pub fn Header.file_size(self) -> Size { offset_of(@sample_count) }
+
+pub fn read_samples(bytes: [u8]) -> List<i16> {
+  require bytes.size % sample_size == 0
+  claim result.size * 2 == bytes.size
+
+  List.filled_by(bytes.size / sample_size, i => i16.wrap(bytes.load_le16(sample_size * i)))
+}
+
+pub fn append_samples(edit bytes: List<u8>, samples: [i16]) {
+  claim bytes.size == old bytes.size + 2 * samples.size
+
+  for sample in samples { bytes.put_le16(u16.wrap(sample)) }
+}

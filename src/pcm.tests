@@ -13,3 +13,11 @@ test "a header that's cut short isn't read" {
 
 expect read_header(['R', 'I', 'F', 'F', 0x80, 0x3e, 0, 0, 0, 0, 0, 0]) is none
 expect read_header(['E', 'C', 'B', '1', 0, 0, 0, 0, 0, 0, 0, 0]) is none  // The rate is 0.
+
+expect read_samples([1, 0, 0xff, 0xff, 0xff, 0x7f, 0, 0x80]) == [1, -1, 32_767, -32_768]
+
+test "samples read back as they were written" (samples: List<i16>) {
+  var bytes = List<u8>()
+  append_samples(edit bytes, samples)
+  expect read_samples(bytes) == samples
+}

@@ -1,4 +1,5 @@
 // How well the echo was cancelled, as echo return loss enhancement (ERLE).
+import bytes { Bytes }
 
 // A Decimal has no infinity and no NaN.
 pub type Decibels = Decimal(2)
@@ -7,6 +8,10 @@ pub type Decibels = Decimal(2)
 pub type Energy = Size
 
 pub data Block { microphone_energy: Energy, residual_energy: Energy, is_double_talk: Bool }
+
+// What a run's report file holds.
+pub data Report { blocks: List<Block> }
+pub Report is Bytes { is_saved = true }
 
 pub fn Block.measure(microphone: [i16], residual: [i16], is_double_talk: Bool) -> Block {
   claim (result.erle() is none) == microphone.all(sample => sample == 0)

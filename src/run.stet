@@ -1,7 +1,9 @@
 // One pass of the canceller over two recordings, as it's stored.
+import server/attachments { File }
 import server/store
 import ./canceller { Settings }
 import ./recording { Description, Recording }
+import ./report { Summary }
 
 // Two recordings that can be run together.
 pub type Inputs { pub readonly far_end: Recording, pub readonly microphone: Recording }
@@ -20,8 +22,10 @@ pub fn Inputs.of(take far_end: Recording, take microphone: Recording) -> Inputs?
   Inputs { far_end, microphone }
 }
 
+pub data Results { residual: Recording, report: File, summary: Summary }
+
 // A pending run holds its inputs' files, so deleting a recording can't spoil it.
-pub type Progress = pending(Inputs)
+pub type Progress = pending(Inputs) | done(Results)
 
 pub type Run {
   pub readonly far_end: Description,
@@ -30,6 +34,9 @@ pub type Run {
   pub readonly created_at: Moment,
   pub readonly progress: Progress,
 }
+  claim if @progress is :pending(inputs) { inputs.microphone.header == @microphone.header }
+  // The residual has the microphone's rate, and as many samples.
+  claim if @progress is :done(results) { results.residual.header == @microphone.header }
 
 pub Run is store.Row
 
@@ -47,4 +54,10 @@ pub fn Run.new(
     created_at: now,
     progress: :pending(inputs),
   }
+}
+
+pub fn Run.finish(edit self, take residual: File, take report: File, summary: Summary) {
+  recorded = Recording.of(@microphone.header, residual)
+    else panic("a residual is as long as its microphone recording")
+  @progress = :done(Results { residual: recorded, report, summary })
 }

@@ -1,42 +1,55 @@
 // The routes for each engineer's runs.
 import error
 import json { Json }
+import server/attachments
 import server/http { Accepted, Reply, Request, Response, SignedIn }
+import server/jobs { Queue }
 import server/private_rows { Private }
 import server/verbs { Verbs }
 import ./access
 import ./canceller { FilterLength, Settings, StepSize, Threshold }
 import ./paging { PageQuery }
+import ./pcm
 import ./recordings { RecordingView }
-import ./run { Inputs, Run }
-import ./state { database, RecordingName }
+import ./report { Summary }
+import ./run { Inputs, Results, Run }
+import ./state { database, RecordingName, RunKey, RunQueue }
 
 pub fn add_routes(edit router: http.Router<Text>) {
   router.write("POST /runs", create)
   router.read("GET /runs", list)
   router.read("GET /runs/:id", show)
+  router.stream("GET /runs/:id/residual", download_residual)
   router.write("DELETE /runs/:id", delete)
 }
 
-type Status = pending
+type Status = pending | done
 
-data RunView is Json {
+data RunView {
   id: Text,
   status: Status,
   created_at: Moment,
   far_end: RecordingView,
   microphone: RecordingView,
   settings: Settings,
+  summary: Summary? = none,
 }
 
+RunView is Json { writes_null = true }
+
 fn view(id: Str, shown: Run) -> RunView {
-  RunView {
+  base = RunView {
     id,
     status: :pending,
     created_at: shown.created_at,
     far_end: recordings.view(shown.far_end),
     microphone: recordings.view(shown.microphone),
     settings: shown.settings,
+  }
+
+  match shown.progress {
+    :pending(_) => base
+    :done(results) => RunView { ..base, status: :done, summary: results.summary }
   }
 }
 
@@ -65,6 +78,7 @@ fn create(caller: SignedIn<Text>, request: Request, new: NewRun) -> Response {
     id = tx.new_id()
     created = Run(new.far_end, new.microphone, inputs, settings, tx.now)
     state.runs.insert(viewer.key(id), Private(tx.user_id, created))
+    RunQueue {}.add(edit tx, viewer.owner(), RunKey { owner: viewer.owner(), id })
     Accepted(view(id, created)).respond()
   })
 }
@@ -85,8 +99,21 @@ fn list(caller: SignedIn<Text>, request: Request, wanted: PageQuery) -> RunPage 
   })
 }
 
-fn show(caller: SignedIn<Text>, id: Str) -> RunView {
-  view(id, error.found(access.viewer_for(caller).run(database.state(), id)))
+fn find(caller: SignedIn<Text>, id: Str) -> Run {
+  error.found(access.viewer_for(caller).run(database.state(), id))
+}
+
+fn show(caller: SignedIn<Text>, id: Str) -> RunView { view(id, find(caller, id)) }
+
+fn results_of(found: Run) -> Results {
+  :done(results) = found.progress else fail error.conflict("The run isn't done.", code: "not_done")
+  results
+}
+
+fn download_residual(caller: SignedIn<Text>, edit out: http.Stream, id: Str, request: Request) {
+  file = results_of(find(caller, id)).residual.file
+  name = "residual-{id}.ecb"
+  attachments.send(request, database.upload_folder(), file, pcm.media_type, name, edit out)
 }
 
 fn delete(caller: SignedIn<Text>, request: Request, id: Str) -> Response {

@@ -1,16 +1,8 @@
-import server/scenarios { TestClient }
+import server/scenarios
 import ./main
-import ./scenes { file_of, run_body, sign_up, upload }
+import ./scenes { ann_with, file_of, run_body, sign_up, upload }
 
 with scenarios
-
-// Ann, with the recordings "far" and "mic".
-fn ann_with(far_end: [i16], microphone: [i16]) -> TestClient {
-  ann = sign_up("ann")
-  expect upload(ann, "far", file_of(far_end)).status() == 201
-  expect upload(ann, "mic", file_of(microphone)).status() == 201
-  ann
-}
 
 test "a run shows what it was asked to do, until it's deleted" {
   scenarios.run(main.main, () => {

@@ -1,5 +1,5 @@
 // Helpers for the tests that run the real server on a simulated network, disk and clock.
-import server/scenarios { Reply, TestClient, anonymous, as_user }
+import server/scenarios { Reply, TestClient, anonymous, as_user, becomes_true }
 
 pub fn sign_up(name: Str) -> TestClient {
   as_user(name).with_login(anonymous().post("/join", "name={name}&password={name}+password", :form))
@@ -19,6 +19,10 @@ pub fn file_of(samples: [i16], rate: u32 = 8000) -> List<u8> {
   bytes
 }
 
+pub fn samples_of(file: [u8]) -> List<i16> {
+  file[12..].chunks(2).map(pair => i16.wrap(Int(pair[0]) + 256 * Int(pair[1])))
+}
+
 pub fn upload(client: TestClient, name: Str, bytes: [u8]) -> Reply {
   client.call_with_bytes("PUT", "/recordings/{name}", bytes)
 }
@@ -35,4 +39,24 @@ pub fn run_body(
     \{"far_end": "{far_end}", "microphone": "{microphone}", "filter_length": {filter_length},
     "step_size": {step_size}, "double_talk_threshold": {threshold}}
     """
+}
+
+// Ann, with the recordings "far" and "mic".
+pub fn ann_with(far_end: [i16], microphone: [i16]) -> TestClient {
+  ann = sign_up("ann")
+  expect upload(ann, "far", file_of(far_end)).status() == 201
+  expect upload(ann, "mic", file_of(microphone)).status() == 201
+  ann
+}
+
+// Starts a run over "far" and "mic", and returns its path.
+pub fn start_run(client: TestClient) -> Text {
+  reply = client.post("/runs", run_body("far", "mic"))
+  expect reply.status() == 202
+  "/runs/{reply.text_at("id")}"
+}
+
+pub fn wait_for(client: TestClient, path: Str, status: Str) -> Reply {
+  expect becomes_true(30m, () => client.get(path).text_at("status") == status)
+  client.get(path)
 }

@@ -1,5 +1,7 @@
 // The stored data, and the rules that it follows. Rows are kept in memory, and the samples in
 // files.
+import json { Json }
+import server/jobs
 import server/private_rows { Private }
 import server/saved_state { Tx }
 import server/store
@@ -21,11 +23,23 @@ pub State is store.Tables
 
 pub const database = saved_state.Database<State>.new()
 
+pub data RunKey { owner: Text, id: Text }
+pub RunKey is Json { is_saved = true }
+
+// Has a job for each pending run, which worker.stet carries out.
+pub data RunQueue {}
+
+pub RunQueue is jobs.Queue {
+  name = "runs"
+  Value = RunKey
+}
+
 // Deletes a removed member's rows, and so their files. The library calls it as that member.
 pub fn State.remove_member(edit self, edit tx: Tx, _member_id: Str) {
   State { recordings: _, runs: _ } = self  // A new table won't compile until it's listed here.
   _ = @recordings.remove_range(:under(tx.user_id))
   _ = @runs.remove_range(:under(tx.user_id))
+  RunQueue {}.remove_for(edit tx, copy tx.user_id)
 }
 
 // Whether every row that changed is under the user's key, and readable only by them.
@@ -50,6 +64,7 @@ fn is_within_limit<T: store.Row + Copy + Owned>(
 pub State is saved_state.Stored {
   keeps_members = true
   keeps_files = true
+  keeps_jobs = true
 
   // This runs after every change, whichever route or job made it. If a rule is broken, nothing is
   // saved.

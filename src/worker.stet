@@ -1,0 +1,121 @@
+// Carries out runs in the background. The queue is saved, so a run outlasts a restart, and it gives
+// engineers turns.
+import bytes
+import cores
+import error
+import tasks
+import server/attachments
+import server/blobs
+import server/http
+import server/jobs { Queue }
+import server/private_rows { Private }
+import server/rules
+import server/saved_state { Operator }
+import ./access
+import ./canceller { Canceller, Settings }
+import ./pcm
+import ./recording { Recording }
+import ./report { Block, Report }
+import ./run { Inputs }
+import ./state { database, RunKey, RunQueue }
+
+// How many samples are read and processed at a time. With the longest filter it's about a second of
+// work.
+const stretch_size = 256 * canceller.block_size
+
+pub fn add_to(edit router: http.Router<Text>) {
+  // One engineer can't take every worker. The time limits are far above what the largest run needs.
+  options = jobs.Options {
+    max_concurrent: 4,
+    max_concurrent_per_owner: 2,
+    try_timeout: 24h,
+    limits: tasks.Limits { cpu: :total(12h) },
+  }
+
+  database.background(edit router, operator => {
+    RunQueue {}.run_calls(database, :exact, job => carry_out(operator, job.value), options)
+  })
+}
+
+// This can be repeated after a crash, so it does nothing unless the run is still pending.
+fn carry_out(operator: Operator, key: RunKey) {
+  wanted = access.worker_for(operator, key.owner).run(database.state(), key.id) else return
+  :pending(inputs) = wanted.progress else return
+
+  cancelled = cancel_echo(inputs, wanted.settings)
+  summary = report.summarize(cancelled.blocks)
+  report_file = bytes.encode(Report { blocks: cancelled.blocks })
+
+  // Both files are saved in one change, so a run never has just one.
+  attachments.create_many(
+    rules.no_caller(),
+    key.owner,
+    database.upload_folder(),
+    [cancelled.residual_file, report_file],
+    database,
+    (state, tx, files) => {
+      tx.act_for(operator, key.owner)
+      viewer = access.writer_for(tx)
+      var finished = viewer.run(state, key.id) else return
+      finished.finish(residual: files[0], report: files[1], summary)
+      state.runs.put(viewer.key(key.id), Private(tx.user_id, finished))
+    },
+  )
+}
+
+data Cancelled { residual_file: List<u8>, blocks: List<Block> }
+
+fn cancel_echo(inputs: Inputs, settings: Settings) -> Cancelled {
+  claim if succeeds {
+    result.residual_file.size == inputs.microphone.file.blob.size
+  }
+
+  header = inputs.microphone.header
+  var filter = Canceller(settings), residual_file = header.to_bytes(), blocks = List<Block>()
+  residual_file.reserve(header.file_size())
+
+  var from = 0
+  while from < header.sample_count {
+    upto = min(from + stretch_size, header.sample_count)
+    far_end = read_samples(inputs.far_end, from, upto)
+    microphone = read_samples(inputs.microphone, from, upto)
+
+    // Work on another thread can't edit our variables, so it returns a new filter.
+    (next, output) = cores.compute(() => {
+      var working = copy filter
+      processed = working.process(far_end, microphone)
+      (working, processed)
+    }) else fail error.unavailable("the run was interrupted")
+
+    filter = next
+    pcm.append_samples(edit residual_file, output.residual)
+    blocks.extend(output.blocks)
+    from = upto
+  }
+
+  Cancelled { residual_file, blocks }
+}
+
+// A recording is silent after its end.
+fn read_samples(source: Recording, from: pcm.SampleCount, upto: pcm.SampleCount) -> List<i16> {
+  require from <= upto
+  claim if succeeds { result.size == upto - from }
+
+  var found = List<u8>()
+  end = min(upto, source.header.sample_count)
+  if from < end {
+    (first_byte, end_byte) = (pcm.offset_of(from), pcm.offset_of(end))
+    blobs.read(
+      database.upload_folder(),
+      source.file.blob,
+      first_byte,
+      end_byte,
+      chunk => found.extend(chunk),
+    )
+    if found.size != end_byte - first_byte { fail error.other("a stored recording is damaged") }
+  }
+
+  var samples = pcm.read_samples(found)
+  samples.grow_to(upto - from, 0)
+  samples
+}

@@ -1,0 +1,95 @@
+// Scenes that follow a run from its request to its results.
+import tasks
+import server/scenarios { TestClient, becomes_true, power_loss, start, wait }
+import ./main
+import ./scenes { ann_with, file_of, run_body, samples_of, sign_up, start_run, upload, wait_for }
+import ./signals { echo_of, is_rounding_of, noise, plain_residual, with_talker }
+
+with scenarios
+
+// What `run_body` asks for.
+const usual = Settings { filter_length: 8, step_size: 0.5, double_talk_threshold: 0.5 }
+
+fn expect_residual(client: TestClient, path: Str, far_end: [i16], microphone: [i16]) {
+  _ = wait_for(client, path, "done")
+  file = client.get("{path}/residual").bytes()
+  expect file[..12] == file_of(microphone)[..12] and file.size == 12 + 2 * microphone.size
+  expect is_rounding_of(samples_of(file), plain_residual(usual, far_end, microphone))
+}
+
+test "a run stores its residual, and says how well it did" {
+  scenarios.run(main.main, () => {
+    far_end = noise(1100, 10_000)
+    microphone = with_talker(echo_of(far_end), 600, 700)
+    ann = ann_with(far_end, microphone)
+    path = start_run(ann)
+    expect_residual(ann, path, far_end, microphone)
+
+    shown = ann.get(path)
+    expect shown.int_at("summary.blocks") == 5 and shown.int_at("summary.double_talk_blocks") == 1
+    expect shown.json_at("summary.erle_db").to_float() is some(erle) and 20.0 < erle < 30.0
+    expect sign_up("bo").get("{path}/residual").status() == 404
+  })
+}
+
+test "the residual is as long as the microphone, whatever the far end's length" {
+  (far_count, microphone_count) = each((0, 0), (0, 300), (300, 0), (100, 513), (513, 100))
+  scenarios.run(main.main, () => {
+    (far_end, microphone) = (noise(far_count, 10_000), echo_of(noise(microphone_count, 10_000)))
+    ann = ann_with(far_end, microphone)
+    expect_residual(ann, start_run(ann), far_end, microphone)
+  })
+}
+
+test "the filter carries on from one stretch to the next" {
+  set_time_limit(120s)
+  scenarios.run(main.main, () => {
+    far_end = noise(stretch_size + 300, 10_000)
+    microphone = echo_of(far_end + far_end[..300])
+    ann = ann_with(far_end, microphone)
+    path = start_run(ann)
+    expect_residual(ann, path, far_end, microphone)
+    expect ann.get(path).int_at("summary.blocks") == 259
+  })
+}
+
+test "whatever fails, a run that was accepted is finished, once" {
+  set_time_limit(120s)
+  scenarios.run(main.main, () => {
+    (far_end, microphone) = (noise(20, 10_000), noise(30, 1000))
+    ann = ann_with(far_end, microphone)
+    keyed = ann.with_header("idempotency-key", "k")
+    reply = simulate(() => {
+      sent = keyed.post("/runs", run_body("far", "mic"))
+      wait(1s)
+      sent
+    })
+
+    if reply.end is :status(202) { _ = wait_for(ann, "/runs/{reply.text_at("id")}", "done") }
+    expect_residual(ann, start_run(keyed), far_end, microphone)
+    expect ann.get("/runs").int_at("runs.size") == 1
+  })
+}
+
+test "engineers who run at the same time each get their own residuals" {
+  set_time_limit(120s)
+  scenarios.run(main.main, () => {
+    far_end = noise(20, 10_000)
+    clients = [sign_up("ann"), sign_up("bo")]
+    microphones = [noise(30, 1000, seed: 3), noise(40, 1000, seed: 4)]
+    for i, client in clients {
+      expect upload(client, "far", file_of(far_end)).status() == 201
+      expect upload(client, "mic", file_of(microphones[i])).status() == 201
+    }
+
+    paths = simulate(only: [], () => {
+      started = tasks.map_index(6, i => start_run(clients[i % 2]))
+      wait(1s)
+      started
+    })
+
+    for i, path in paths {
+      expect_residual(clients[i % 2], path, far_end, microphones[i % 2])
+    }
+  })
+}
