@@ -1,5 +1,7 @@
 // How well the echo was cancelled, as echo return loss enhancement (ERLE).
 import bytes { Bytes }
+import csv
+import ./pcm { Header }
 
 // A Decimal has no infinity and no NaN.
 pub type Decibels = Decimal(2)
@@ -10,7 +12,7 @@ pub type Energy = Size
 pub data Block { microphone_energy: Energy, residual_energy: Energy, is_double_talk: Bool }
 
 // What a run's report file holds.
-pub data Report { blocks: List<Block> }
+pub data Report { block_size: Size, blocks: List<Block> }
 pub Report is Bytes { is_saved = true }
 
 pub fn Block.measure(microphone: [i16], residual: [i16], is_double_talk: Bool) -> Block {
@@ -56,4 +58,36 @@ pub fn summarize(blocks: [Block]) -> Summary {
       echo_only.sum(block => block.residual_energy),
     ),
   }
+}
+
+const columns: List<Text> = [
+  "block",
+  "first_sample",
+  "sample_count",
+  "start_seconds",
+  "microphone_energy",
+  "residual_energy",
+  "erle_db",
+  "double_talk",
+]
+
+// `header` is the microphone recording's.
+pub fn Report.to_sheet(self, header: Header) -> csv.Writer {
+  var sheet = csv.Writer.for_programs(',')
+  sheet.write_row(columns)
+  for index, block in @blocks {
+    first_sample = index * @block_size
+    sheet.write_row([
+      "{index}",
+      "{first_sample}",
+      "{min(@block_size, header.sample_count - first_sample)}",
+      (F64(first_sample) / F64(header.sample_rate)).to_fixed(6),
+      "{block.microphone_energy}",
+      "{block.residual_energy}",
+      if block.erle() is some(decibels) { decibels.text() } else { "undefined" },
+      "{block.is_double_talk}",
+    ])
+  }
+
+  sheet
 }

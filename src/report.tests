@@ -31,3 +31,20 @@ test "the summary adds up the energy outside double-talk" {
   expect summarize([talk]) == Summary { blocks: 1, double_talk_blocks: 1, erle_db: none }
   expect summarize([]) == Summary { blocks: 0, double_talk_blocks: 0, erle_db: none }
 }
+
+test "the sheet has a row for each block" {
+  blocks: List<Block> = [
+    Block { microphone_energy: 1000, residual_energy: 1, is_double_talk: false },
+    Block { microphone_energy: 0, residual_energy: 7, is_double_talk: false },
+    Block { microphone_energy: 5, residual_energy: 10, is_double_talk: true },
+  ]
+
+  var sheet =
+    Report { block_size: 256, blocks }.to_sheet(Header { sample_rate: 8000, sample_count: 520 })
+  expect sheet.take_text().lines() == [
+    "block,first_sample,sample_count,start_seconds,microphone_energy,residual_energy,erle_db,double_talk",
+    "0,0,256,0.000000,1000,1,30.00,false",
+    "1,256,256,0.032000,0,7,undefined,false",
+    "2,512,8,0.064000,5,10,-3.01,true",
+  ]
+}

@@ -1,17 +1,20 @@
 // The routes for each engineer's runs.
+import bytes
 import error
 import json { Json }
 import server/attachments
+import server/blobs
 import server/http { Accepted, Reply, Request, Response, SignedIn }
 import server/jobs { Queue }
 import server/private_rows { Private }
+import server/sheets
 import server/verbs { Verbs }
 import ./access
 import ./canceller { FilterLength, Settings, StepSize, Threshold }
 import ./paging { PageQuery }
 import ./pcm
 import ./recordings { RecordingView }
-import ./report { Summary }
+import ./report { Report, Summary }
 import ./run { Inputs, Results, Run }
 import ./state { database, RecordingName, RunKey, RunQueue }
 
@@ -20,6 +23,7 @@ pub fn add_routes(edit router: http.Router<Text>) {
   router.read("GET /runs", list)
   router.read("GET /runs/:id", show)
   router.stream("GET /runs/:id/residual", download_residual)
+  router.read("GET /runs/:id/blocks.csv", download_report)
   router.write("DELETE /runs/:id", delete)
 }
 
@@ -114,6 +118,20 @@ fn download_residual(caller: SignedIn<Text>, edit out: http.Stream, id: Str, req
   file = results_of(find(caller, id)).residual.file
   name = "residual-{id}.ecb"
   attachments.send(request, database.upload_folder(), file, pcm.media_type, name, edit out)
+}
+
+fn download_report(caller: SignedIn<Text>, id: Str, request: Request) -> Response {
+  found = find(caller, id)
+  blob = results_of(found).report.blob
+  var contents = List<u8>()
+  blobs.read(database.upload_folder(), blob, 0, blob.size, chunk => contents.extend(chunk))
+
+  sheet = request.compute(() => {
+    saved = bytes.try_decode<Report>(contents) else fail error.other("a stored report is damaged")
+    saved.to_sheet(found.microphone.header)
+  })
+
+  sheets.download("blocks-{id}.csv", sheet)
 }
 
 fn delete(caller: SignedIn<Text>, request: Request, id: Str) -> Response {

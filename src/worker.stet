@@ -44,7 +44,7 @@ fn carry_out(operator: Operator, key: RunKey) {
 
   cancelled = cancel_echo(inputs, wanted.settings)
   summary = report.summarize(cancelled.blocks)
-  report_file = bytes.encode(Report { blocks: cancelled.blocks })
+  report_file = bytes.encode(Report { block_size: canceller.block_size, blocks: cancelled.blocks })
 
   // Both files are saved in one change, so a run never has just one.
   attachments.create_many(

@@ -32,6 +32,33 @@ test "a run stores its residual, and says how well it did" {
   })
 }
 
+test "the report describes the stored residual, with its double-talk and its silence" {
+  scenarios.run(main.main, () => {
+    far_end = noise(1100, 10_000)
+    var microphone = with_talker(echo_of(far_end), 300, 400)
+    microphone[768..1024].fill(0)
+    ann = ann_with(far_end, microphone)
+    path = start_run(ann)
+    expect_residual(ann, path, far_end, microphone)
+
+    sheet = ann.get("{path}/blocks.csv")
+    expect sheet.header("content-type") == "text/csv; charset=utf-8"
+    rows = sheet.body.lines()[1..].map(line => line.split(',').list())
+    expect rows.map(row => row[7]) == ["false", "true", "false", "false", "false"]
+    expect rows.map(row => row[6] == "undefined") == [false, false, false, true, false]
+
+    residual = samples_of(ann.get("{path}/residual").bytes())
+    for row in rows {
+      from = row[1].to_int() else panic("that's a number")
+      upto = from + (row[2].to_int() else panic("that's a number"))
+      expect row[4].to_int() == microphone[from..upto].sum(sample => Int(sample).pow(2))
+      expect row[5].to_int() == residual[from..upto].sum(sample => Int(sample).pow(2))
+    }
+
+    expect sign_up("bo").get("{path}/blocks.csv").status() == 404
+  })
+}
+
 test "the residual is as long as the microphone, whatever the far end's length" {
   (far_count, microphone_count) = each((0, 0), (0, 300), (300, 0), (100, 513), (513, 100))
   scenarios.run(main.main, () => {
