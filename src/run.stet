@@ -24,8 +24,10 @@ pub fn Inputs.of(take far_end: Recording, take microphone: Recording) -> Inputs?
 
 pub data Results { residual: Recording, report: File, summary: Summary }
 
+pub type Failure = over_quota | server_error
+
 // A pending run holds its inputs' files, so deleting a recording can't spoil it.
-pub type Progress = pending(Inputs) | done(Results)
+pub type Progress = pending(Inputs) | done(Results) | failed(Failure)
 
 pub type Run {
   pub readonly far_end: Description,
@@ -61,3 +63,5 @@ pub fn Run.finish(edit self, take residual: File, take report: File, summary: Su
     else panic("a residual is as long as its microphone recording")
   @progress = :done(Results { residual: recorded, report, summary })
 }
+
+pub fn Run.give_up(edit self, failure: Failure) { @progress = :failed(failure) }

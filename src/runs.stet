@@ -15,7 +15,7 @@ import ./paging { PageQuery }
 import ./pcm
 import ./recordings { RecordingView }
 import ./report { Report, Summary }
-import ./run { Inputs, Results, Run }
+import ./run { Failure, Inputs, Results, Run }
 import ./state { database, RecordingName, RunKey, RunQueue }
 
 pub fn add_routes(edit router: http.Router<Text>) {
@@ -27,7 +27,7 @@ pub fn add_routes(edit router: http.Router<Text>) {
   router.write("DELETE /runs/:id", delete)
 }
 
-type Status = pending | done
+type Status = pending | done | failed
 
 data RunView {
   id: Text,
@@ -37,6 +37,7 @@ data RunView {
   microphone: RecordingView,
   settings: Settings,
   summary: Summary? = none,
+  failure: Failure? = none,
 }
 
 RunView is Json { writes_null = true }
@@ -54,6 +55,7 @@ fn view(id: Str, shown: Run) -> RunView {
   match shown.progress {
     :pending(_) => base
     :done(results) => RunView { ..base, status: :done, summary: results.summary }
+    :failed(failure) => RunView { ..base, status: :failed, failure }
   }
 }
 
@@ -115,8 +117,9 @@ fn results_of(found: Run) -> Results {
 }
 
 fn download_residual(caller: SignedIn<Text>, edit out: http.Stream, id: Str, request: Request) {
-  file = results_of(find(caller, id)).residual.file
-  name = "residual-{id}.ecb"
+  found = find(caller, id)
+  file = results_of(found).residual.file
+  name = "{found.microphone.name}-residual-{id}.ecb"
   attachments.send(request, database.upload_folder(), file, pcm.media_type, name, edit out)
 }
 
@@ -131,7 +134,7 @@ fn download_report(caller: SignedIn<Text>, id: Str, request: Request) -> Respons
     saved.to_sheet(found.microphone.header)
   })
 
-  sheets.download("blocks-{id}.csv", sheet)
+  sheets.download("{found.microphone.name}-blocks-{id}.csv", sheet)
 }
 
 fn delete(caller: SignedIn<Text>, request: Request, id: Str) -> Response {

@@ -10,22 +10,26 @@ import server/http
 import server/jobs { Queue }
 import server/private_rows { Private }
 import server/rules
-import server/saved_state { Operator }
+import server/saved_state { Operator, Tx }
 import ./access
 import ./canceller { Canceller, Settings }
 import ./pcm
 import ./recording { Recording }
 import ./report { Block, Report }
-import ./run { Inputs }
-import ./state { database, RunKey, RunQueue }
+import ./run { Failure, Inputs, Run }
+import ./state { database, RunKey, RunQueue, State }
 
 // How many samples are read and processed at a time. With the longest filter it's about a second of
 // work.
 const stretch_size = 256 * canceller.block_size
 
+// The queue waits longer after each failure, so these take about a quarter of an hour.
+const max_tries = 10
+
 pub fn add_to(edit router: http.Router<Text>) {
   // One engineer can't take every worker. The time limits are far above what the largest run needs.
   options = jobs.Options {
+    give_up: :not_ever,
     max_concurrent: 4,
     max_concurrent_per_owner: 2,
     try_timeout: 24h,
@@ -33,20 +37,29 @@ pub fn add_to(edit router: http.Router<Text>) {
   }
 
   database.background(edit router, operator => {
-    RunQueue {}.run_calls(database, :exact, job => carry_out(operator, job.value), options)
+    RunQueue {}.run_calls(database, :exact, job => try_run(operator, job), options)
   })
 }
 
 // This can be repeated after a crash, so it does nothing unless the run is still pending.
-fn carry_out(operator: Operator, key: RunKey) {
+fn try_run(operator: Operator, job: jobs.Job<RunKey>) {
+  key = job.value
   wanted = access.worker_for(operator, key.owner).run(database.state(), key.id) else return
   :pending(inputs) = wanted.progress else return
 
+  // The queue wouldn't tell the run if it gave up, and a try that panics can't catch that.
+  if job.earlier_tries >= max_tries { return give_up(operator, key, :server_error) }
+
   cancelled = cancel_echo(inputs, wanted.settings)
+  save(operator, key, cancelled) catch error.Error { code: "over_quota", .. } {
+    give_up(operator, key, :over_quota)
+  }
+}
+
+// Both files are saved in one change, so a run never has just one.
+fn save(operator: Operator, key: RunKey, cancelled: Cancelled) {
   summary = report.summarize(cancelled.blocks)
   report_file = bytes.encode(Report { block_size: canceller.block_size, blocks: cancelled.blocks })
-
-  // Both files are saved in one change, so a run never has just one.
   attachments.create_many(
     rules.no_caller(),
     key.owner,
@@ -54,13 +67,29 @@ fn carry_out(operator: Operator, key: RunKey) {
     [cancelled.residual_file, report_file],
     database,
     (state, tx, files) => {
-      tx.act_for(operator, key.owner)
-      viewer = access.writer_for(tx)
-      var finished = viewer.run(state, key.id) else return
-      finished.finish(residual: files[0], report: files[1], summary)
-      state.runs.put(viewer.key(key.id), Private(tx.user_id, finished))
+      end_run(edit state, edit tx, operator, key, pending => {
+        pending.finish(residual: files[0], report: files[1], summary)
+      })
     },
   )
+}
+
+fn give_up(operator: Operator, key: RunKey, failure: Failure) {
+  database.change(rules.no_caller(), (state, tx) => {
+    tx.allow_when_full()
+    end_run(edit state, edit tx, operator, key, pending => pending.give_up(failure))
+  })
+}
+
+// Does nothing if the run has been deleted or has ended meanwhile.
+fn end_run(edit state: State, edit tx: Tx, operator: Operator, key: RunKey, end: fn(edit Run)) {
+  tx.act_for(operator, key.owner)
+  viewer = access.writer_for(tx)
+  var found = viewer.run(state, key.id) else return
+  if found.progress is not :pending(_) { return }
+
+  end(edit found)
+  state.runs.put(viewer.key(key.id), Private(tx.user_id, found))
 }
 
 data Cancelled { residual_file: List<u8>, blocks: List<Block> }

@@ -1,6 +1,7 @@
 // Scenes that follow a run from its request to its results.
+import io
 import tasks
-import server/scenarios { TestClient, becomes_true, power_loss, start, wait }
+import server/scenarios { TestClient, remove_file, set_disk_fault, wait }
 import ./main
 import ./scenes { ann_with, file_of, run_body, samples_of, sign_up, start_run, upload, wait_for }
 import ./signals { echo_of, is_rounding_of, noise, plain_residual, with_talker }
@@ -118,5 +119,85 @@ test "engineers who run at the same time each get their own residuals" {
     for i, path in paths {
       expect_residual(clients[i % 2], path, far_end, microphones[i % 2])
     }
+  })
+}
+
+test "a run whose results don't fit the quota fails, and works once there's room" {
+  scenarios.run(main.main, settings: ["QUOTA_BYTES=7000"], () => {
+    (far_end, microphone) = (noise(1000, 10_000), noise(1000, 1000))
+    ann = ann_with(far_end, microphone)
+    first = start_run(ann)
+    _ = wait_for(ann, first, "done")
+
+    second = start_run(ann)
+    expect wait_for(ann, second, "failed").text_at("failure") == "over_quota"
+    expect ann.get("{second}/residual").status() == 409
+    expect ann.get("{second}/blocks.csv").status() == 409
+
+    expect ann.delete(first).status() == 204
+    expect_residual(ann, start_run(ann), far_end, microphone)
+  })
+}
+
+// Starts a run whose results can't be saved, since the disk fills up first.
+fn start_stuck_run(client: TestClient) -> Text {
+  set_disk_fault(:slow(2s))
+  path = start_run(client)
+  set_disk_fault(:full)
+  path
+}
+
+test "a run waits out a short failure, even if its recordings are deleted" {
+  scenarios.run(main.main, () => {
+    (far_end, microphone) = (noise(20, 10_000), noise(30, 1000))
+    ann = ann_with(far_end, microphone)
+    path = start_stuck_run(ann)
+    wait(1m)
+
+    set_disk_fault(:ok)
+    for name in ["far", "mic"] { expect ann.delete("/recordings/{name}").status() == 204 }
+    expect ann.get(path).text_at("status") == "pending"
+    expect ann.get("{path}/residual").status() == 409
+    expect_residual(ann, path, far_end, microphone)
+  })
+}
+
+test "a run waits for as long as the disk is too full to save anything" {
+  set_time_limit(120s)
+  scenarios.run(main.main, () => {
+    ann = ann_with([100], [10])
+    path = start_stuck_run(ann)
+    wait(1h)
+
+    set_disk_fault(:ok)
+    expect_residual(ann, path, [100], [10])
+  })
+}
+
+test "a run that keeps failing says so, and isn't left pending" {
+  set_time_limit(120s)
+  scenarios.run(main.main, () => {
+    ann = ann_with([100], [10])
+
+    // The recordings' files are lost. The library's own names there begin with a dash.
+    for name in io.list_names("data/blobs") {
+      if not name.starts_with("-") { remove_file("data/blobs/{name}") }
+    }
+
+    path = start_run(ann)
+    wait(20m)
+    expect wait_for(ann, path, "failed").text_at("failure") == "server_error"
+  })
+}
+
+test "any name of a recording can be in a download's name" {
+  scenarios.run(main.main, () => {
+    ann = sign_up("ann")
+    expect upload(ann, "%0D%0A", file_of([1])).status() == 400
+    expect upload(ann, "%22%3B%C3%A9", file_of([1])).status() == 201
+    name = `\";é`
+    path = "/runs/{ann.post("/runs", run_body(name, name)).text_at("id")}"
+    expect_residual(ann, path, [1], [1])
+    expect ann.get("{path}/blocks.csv").status() == 200
   })
 }
