@@ -92,5 +92,12 @@ pub State is saved_state.Stored {
       is_within_limit(before.runs, runs, tx.user_id),
       message: "You have too many runs.",
     )
+
+    // A deleted run's job stays in the queue until its turn, so the limit above doesn't cover this.
+    tx.guard_rule(
+      "an engineer has at most 10,000 jobs waiting",
+      RunQueue {}.count_for(tx, tx.user_id) <= 10_000,
+      message: "You have too many runs waiting.",
+    )
   }
 }

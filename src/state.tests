@@ -65,6 +65,17 @@ test "an engineer has at most 10,000 runs" {
   expect not is_allowed("ann", state => for i in 1..10_001 { add_run(edit state, "ann", i) })
 }
 
+test "an engineer has at most 10,000 jobs waiting" {
+  count = each(10_000, 10_001)
+  var tx = saved_state.fake_tx("ann", Moment.epoch())
+  for i in 0..count {
+    RunQueue {}.add(edit tx, "ann", RunKey { owner: "ann", id: "{i}" })
+  }
+
+  saved_state.run_rules(State {}, State {}, edit tx)
+  expect (tx.broken_rule is none) == (count == 10_000)
+}
+
 test "a removed member's rows are deleted, and nobody else's are" {
   var state = State {}, tx = saved_state.fake_tx("ann", Moment.epoch())
   for owner in ["ann", "bo"] {

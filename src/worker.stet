@@ -44,27 +44,29 @@ pub fn add_to(edit router: http.Router<Text>) {
 // This can be repeated after a crash, so it does nothing unless the run is still pending.
 fn try_run(operator: Operator, job: jobs.Job<RunKey>) {
   key = job.value
-  wanted = access.worker_for(operator, key.owner).run(database.state(), key.id) else return
+  viewer = access.worker_for(operator, key.owner)
+  wanted = viewer.run(database.state(), key.id) else return
   :pending(inputs) = wanted.progress else return
 
   // The queue wouldn't tell the run if it gave up, and a try that panics can't catch that.
   if job.earlier_tries >= max_tries { return give_up(operator, key, :server_error) }
 
-  cancelled = cancel_echo(inputs, wanted.settings)
-  save(operator, key, cancelled) catch error.Error { code: "over_quota", .. } {
+  outcome = cancel_echo(inputs, wanted.settings, () => viewer.run(database.state(), key.id) is none)
+    else return
+  save(operator, key, outcome) catch error.Error { code: "over_quota", .. } {
     give_up(operator, key, :over_quota)
   }
 }
 
 // Both files are saved in one change, so a run never has just one.
-fn save(operator: Operator, key: RunKey, cancelled: Cancelled) {
-  summary = report.summarize(cancelled.blocks)
-  report_file = bytes.encode(Report { block_size: canceller.block_size, blocks: cancelled.blocks })
+fn save(operator: Operator, key: RunKey, outcome: Outcome) {
+  summary = report.summarize(outcome.blocks)
+  report_file = bytes.encode(Report { block_size: canceller.block_size, blocks: outcome.blocks })
   attachments.create_many(
     rules.no_caller(),
     key.owner,
     database.upload_folder(),
-    [cancelled.residual_file, report_file],
+    [outcome.residual_file, report_file],
     database,
     (state, tx, files) => {
       end_run(edit state, edit tx, operator, key, pending => {
@@ -92,11 +94,12 @@ fn end_run(edit state: State, edit tx: Tx, operator: Operator, key: RunKey, end:
   state.runs.put(viewer.key(key.id), Private(tx.user_id, found))
 }
 
-data Cancelled { residual_file: List<u8>, blocks: List<Block> }
+data Outcome { residual_file: List<u8>, blocks: List<Block> }
 
-fn cancel_echo(inputs: Inputs, settings: Settings) -> Cancelled {
-  claim if succeeds {
-    result.residual_file.size == inputs.microphone.file.blob.size
+// Stops early, and returns none, once `is_deleted` is true.
+fn cancel_echo(inputs: Inputs, settings: Settings, is_deleted: fn() -> Bool) -> Outcome? {
+  claim if succeeds and result is some(outcome) {
+    outcome.residual_file.size == inputs.microphone.file.blob.size
   }
 
   header = inputs.microphone.header
@@ -105,6 +108,8 @@ fn cancel_echo(inputs: Inputs, settings: Settings) -> Cancelled {
 
   var from = 0
   while from < header.sample_count {
+    if is_deleted() { return none }
+
     upto = min(from + stretch_size, header.sample_count)
     far_end = read_samples(inputs.far_end, from, upto)
     microphone = read_samples(inputs.microphone, from, upto)
@@ -122,7 +127,7 @@ fn cancel_echo(inputs: Inputs, settings: Settings) -> Cancelled {
     from = upto
   }
 
-  Cancelled { residual_file, blocks }
+  Outcome { residual_file, blocks }
 }
 
 // A recording is silent after its end.

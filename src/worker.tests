@@ -1,7 +1,7 @@
 // Scenes that follow a run from its request to its results.
 import io
 import tasks
-import server/scenarios { TestClient, remove_file, set_disk_fault, wait }
+import server/scenarios { TestClient, remove_file, set_disk_fault, stored_rows, wait }
 import ./main
 import ./scenes { ann_with, file_of, run_body, samples_of, sign_up, start_run, upload, wait_for }
 import ./signals { echo_of, is_rounding_of, noise, plain_residual, with_talker }
@@ -16,6 +16,11 @@ fn expect_residual(client: TestClient, path: Str, far_end: [i16], microphone: [i
   file = client.get("{path}/residual").bytes()
   expect file[..12] == file_of(microphone)[..12] and file.size == 12 + 2 * microphone.size
   expect is_rounding_of(samples_of(file), plain_residual(usual, far_end, microphone))
+}
+
+// The library's own names in this folder begin with a dash.
+fn stored_files() -> List<Text> {
+  io.list_names("data/blobs").map(name => "{name}").filter(name => not name.starts_with("-"))
 }
 
 test "a run stores its residual, and says how well it did" {
@@ -122,6 +127,23 @@ test "engineers who run at the same time each get their own residuals" {
   })
 }
 
+test "deleting a run or an account leaves no file behind, whenever it comes" {
+  set_time_limit(120s)
+  (leaves, delay) = (each(false, true), each(0ms, 3s, 1m))
+  scenarios.run(main.main, () => {
+    ann = ann_with([100], [10])
+    set_disk_fault(:slow(2s))  // The worker is part of the way through after 3 s.
+    path = start_run(ann)
+    wait(delay)
+    expect ann.delete(if leaves { "/me" } else { path }).status() == 204
+
+    set_disk_fault(:ok)
+    wait(2m)
+    expect stored_rows("runs").is_empty()
+    expect stored_files().size == if leaves { 0 } else { 2 }
+  })
+}
+
 test "a run whose results don't fit the quota fails, and works once there's room" {
   scenarios.run(main.main, settings: ["QUOTA_BYTES=7000"], () => {
     (far_end, microphone) = (noise(1000, 10_000), noise(1000, 1000))
@@ -179,10 +201,7 @@ test "a run that keeps failing says so, and isn't left pending" {
   scenarios.run(main.main, () => {
     ann = ann_with([100], [10])
 
-    // The recordings' files are lost. The library's own names there begin with a dash.
-    for name in io.list_names("data/blobs") {
-      if not name.starts_with("-") { remove_file("data/blobs/{name}") }
-    }
+    for name in stored_files() { remove_file("data/blobs/{name}") }
 
     path = start_run(ann)
     wait(20m)
