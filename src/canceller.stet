@@ -40,6 +40,9 @@ pub fn Canceller.process(edit self, far_end: [i16], microphone: [i16]) -> Output
   require far_end.size == microphone.size
   claim result.residual.size == microphone.size
   claim result.blocks.size == microphone.size.ceil_div(256)
+  claim if result.blocks.all(block => block.is_double_talk) {
+    identical(@coefficients, old @coefficients)
+  }
 
   var output = Output {}
   for index in 0..microphone.size.ceil_div(block_size) {
@@ -139,7 +142,7 @@ simd fn add_scaled(edit sums: [F64], values: [F64], scale: F64) {
 fn to_sample(value: F64) -> i16 {
   claim if value >= 32_767.0 { result == 32_767 }
   claim if value <= -32_768.0 { result == -32_768 }
-  claim if -32_768.0 <= value <= 32_767.0 { (F64(result) - value).abs() <= 0.5 }
+  claim if -32_768.0 <= value <= 32_767.0 { F64(result) == value.round() }
 
   i16(value.round().to_int_clamped(-32_768, 32_767))
 }

@@ -41,12 +41,15 @@ pub fn Header.file_size(self) -> Size { offset_of(@sample_count) }
 pub fn read_samples(bytes: [u8]) -> List<i16> {
   require bytes.size % sample_size == 0
   claim result.size * 2 == bytes.size
+  claim every i, sample in result { sample == i16.wrap(bytes.load_le16(2 * i)) }
 
   List.filled_by(bytes.size / sample_size, i => i16.wrap(bytes.load_le16(sample_size * i)))
 }
 
 pub fn append_samples(edit bytes: List<u8>, samples: [i16]) {
   claim bytes.size == old bytes.size + 2 * samples.size
+  claim bytes[..old bytes.size] == old bytes
+  claim every i, sample in samples { i16.wrap(bytes.load_le16(old bytes.size + 2 * i)) == sample }
 
   for sample in samples { bytes.put_le16(u16.wrap(sample)) }
 }

@@ -16,7 +16,11 @@ pub data Report { block_size: Size, blocks: List<Block> }
 pub Report is Bytes { is_saved = true }
 
 pub fn Block.measure(microphone: [i16], residual: [i16], is_double_talk: Bool) -> Block {
-  claim (result.erle() is none) == microphone.all(sample => sample == 0)
+  claim if result.erle() returns decibels {
+    (decibels is none) == microphone.all(sample => sample == 0)
+  }
+
+  claim (result.microphone_energy == 0) == microphone.all(sample => sample == 0)
   claim result.is_double_talk == is_double_talk
 
   Block { microphone_energy: energy(microphone), residual_energy: energy(residual), is_double_talk }

@@ -108,6 +108,8 @@ fn cancel_echo(inputs: Inputs, settings: Settings, is_deleted: fn() -> Bool) -> 
 
   var from = 0
   while from < header.sample_count {
+    invariant 0 <= from <= header.sample_count and residual_file.size == 12 + 2 * from
+
     if is_deleted() { return none }
 
     upto = min(from + stretch_size, header.sample_count)
