@@ -27,12 +27,13 @@ const stretch_size = 256 * canceller.block_size
 const max_tries = 10
 
 pub fn add_to(edit router: http.Router<Text>) {
-  // One engineer can't take every worker. The time limits are far above what the largest run needs.
+  // One engineer can't take every worker. The largest run needs about ten minutes of CPU time. A
+  // try has no deadline, because a busy `cores.compute` turns away work that has one.
   options = jobs.Options {
     give_up: :not_ever,
     max_concurrent: 4,
     max_concurrent_per_owner: 2,
-    try_timeout: 24h,
+    try_timeout: forever,
     limits: tasks.Limits { cpu: :total(12h) },
   }
 
