@@ -3,7 +3,6 @@ import bytes
 import error
 import json { Json }
 import server/attachments
-import server/blobs
 import server/http { Accepted, Reply, Request, Response, SignedIn }
 import server/jobs { Queue }
 import server/private_rows { Private }
@@ -17,6 +16,7 @@ import ./recordings { RecordingView }
 import ./report { Report, Summary }
 import ./run { Failure, Inputs, Results, Run }
 import ./state { database, RecordingName, RunKey, RunQueue }
+import ./stored_files
 
 pub fn add_routes(edit router: http.Router<Text>) {
   router.write("POST /runs", create)
@@ -125,9 +125,8 @@ fn download_residual(caller: SignedIn<Text>, edit out: http.Stream, id: Str, req
 
 fn download_report(caller: SignedIn<Text>, id: Str, request: Request) -> Response {
   found = find(caller, id)
-  blob = results_of(found).report.blob
-  var contents = List<u8>()
-  blobs.read(database.upload_folder(), blob, 0, blob.size, chunk => contents.extend(chunk))
+  file = results_of(found).report
+  contents = stored_files.read(file, 0, file.blob.size)
 
   sheet = request.compute(() => {
     saved = bytes.try_decode<Report>(contents) else fail error.other("a stored report is damaged")

@@ -5,7 +5,6 @@ import cores
 import error
 import tasks
 import server/attachments
-import server/blobs
 import server/http
 import server/jobs { Queue }
 import server/private_rows { Private }
@@ -18,6 +17,7 @@ import ./recording { Recording }
 import ./report { Block, Report }
 import ./run { Failure, Inputs, Run }
 import ./state { database, RunKey, RunQueue, State }
+import ./stored_files
 
 // How many samples are read and processed at a time. With the longest filter it's about a second of
 // work.
@@ -138,21 +138,13 @@ fn read_samples(source: Recording, from: pcm.SampleCount, upto: pcm.SampleCount)
   require from <= upto
   claim if succeeds { result.size == upto - from }
 
-  var found = List<u8>()
-  end = min(upto, source.header.sample_count)
-  if from < end {
-    (first_byte, end_byte) = (pcm.offset_of(from), pcm.offset_of(end))
-    blobs.read(
-      database.upload_folder(),
-      source.file.blob,
-      first_byte,
-      end_byte,
-      chunk => found.extend(chunk),
-    )
-    if found.size != end_byte - first_byte { fail error.other("a stored recording is damaged") }
+  var samples = List<i16>()
+  count = min(upto, source.header.sample_count) - from
+  if count > 0 {
+    samples =
+      pcm.read_samples(stored_files.read(source.file, pcm.offset_of(from), pcm.sample_size * count))
   }
 
-  var samples = pcm.read_samples(found)
   samples.grow_to(upto - from, 0)
   samples
 }

@@ -19,7 +19,7 @@ fn expect_residual(client: TestClient, path: Str, far_end: [i16], microphone: [i
 }
 
 // The library's own names in this folder begin with a dash.
-fn stored_files() -> List<Text> {
+fn file_names() -> List<Text> {
   io.list_names("data/blobs").map(name => "{name}").filter(name => not name.starts_with("-"))
 }
 
@@ -140,7 +140,7 @@ test "deleting a run or an account leaves no file behind, whenever it comes" {
     set_disk_fault(:ok)
     wait(2m)
     expect stored_rows("runs").is_empty()
-    expect stored_files().size == if leaves { 0 } else { 2 }
+    expect file_names().size == if leaves { 0 } else { 2 }
   })
 }
 
@@ -201,7 +201,7 @@ test "a run that keeps failing says so, and isn't left pending" {
   scenarios.run(main.main, () => {
     ann = ann_with([100], [10])
 
-    for name in stored_files() { remove_file("data/blobs/{name}") }
+    for name in file_names() { remove_file("data/blobs/{name}") }
 
     path = start_run(ann)
     wait(20m)

@@ -1,0 +1,16 @@
+// Reads back the files that server/attachments has stored, which it has no call for. This is our
+// only use of server/blobs, where it keeps them.
+import error
+import server/attachments { File }
+import server/blobs
+import ./state { database }
+
+// Returns `size` bytes of the file, from the offset `at`.
+pub fn read(file: File, at: Size, size: Size) -> List<u8> {
+  claim if succeeds { result.size == size }
+
+  var found = List<u8>()
+  blobs.read(database.upload_folder(), file.blob, at, at + size, chunk => found.extend(chunk))
+  if found.size != size { fail error.other("a stored file is damaged") }
+  found
+}
