@@ -19,3 +19,19 @@
 5. A block whose microphone is silent has an undefined enhancement, and no block has an infinite one.
 6. A run that was accepted isn't lost, even in a crash, and I never get half of its results.
 7. Nobody else can see or change my recordings and runs.
+
+## Other rules
+- Anyone who can reach the server may sign up. A recording or a run is private to its engineer.
+- A recording's name has up to 200 bytes, and no slash or control character. To replace a recording,
+  delete it first.
+- A recording may have no samples. Its run has an empty residual and no blocks.
+- Halves round away from zero. The filter adapts to the error before it's rounded or clamped.
+- The detector has no hangover: adaptation resumes in the first block that isn't flagged.
+- Four runs go at a time, at most two of them for one engineer, and waiting engineers take turns. A
+  run that's interrupted by a restart begins again.
+- Deleting a recording doesn't affect its runs. A pending run keeps the file, which counts against
+  the quota until that run ends.
+- A run fails with `over_quota` if its results don't fit the quota, and with `server_error` after ten
+  failed tries. While the disk is too full to save anything, it stays pending.
+- An engineer may have 10,000 recordings, 10,000 runs and 10,000 runs waiting, and gets 409 past
+  that. A run that's deleted while it waits counts as waiting until its turn comes.

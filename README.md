@@ -1,4 +1,111 @@
 # Echo Canceller Bench
 
-An HTTP service where audio engineers try an echo canceller on their own recordings. SPEC.md says
-what it does.
+An HTTP service where audio engineers try an echo canceller on their own recordings. Upload a far-end
+and a microphone recording, choose the settings, and it runs normalized LMS in the background. Then
+download the residual, and a report of each block's echo return loss enhancement (ERLE).
+
+## Running it
+
+    stet build && tmp/main
+
+It listens on `HOST` (127.0.0.1) and `PORT` (8080), and keeps its data in the folder `DATA` (data).
+Each engineer may store `QUOTA_BYTES` (1 GiB) of recordings and results. Allow 1 GB of memory
+for four of the largest runs at once. The longest filter works at about three times real time at
+48 kHz.
+
+This makes two seconds of noise and its echo, with a tone for a near-end talker in the middle:
+
+    python3 - <<'END'
+    import math, random, struct
+    far = [random.randint(-8000, 8000) for _ in range(32000)]
+    mic = [round(far[n - 40] * 0.3) if n >= 40 else 0 for n in range(32000)]
+    for n in range(16000, 20000): mic[n] += round(9000 * math.sin(n / 5))
+    for name, samples in ("far", far), ("mic", mic):
+        with open(name + ".ecb", "wb") as file:
+            file.write(struct.pack(f"<4sII{len(samples)}h", b"ECB1", 16000, len(samples), *samples))
+    END
+
+And this runs the canceller over them:
+
+    field() { python3 -c "import json, sys; print(json.load(sys.stdin)['$1'])"; }
+    URL=http://127.0.0.1:8080
+    TOKEN=$(curl -s $URL/join --json '{"name": "ann", "password": "a long password"}' | field token)
+    api() { curl -s -H "Authorization: Bearer $TOKEN" "$@"; }
+
+    api -T far.ecb $URL/recordings/far
+    api -T mic.ecb $URL/recordings/mic
+    ID=$(api $URL/runs --json '{"far_end": "far", "microphone": "mic", "filter_length": 128,
+      "step_size": 0.5, "double_talk_threshold": 0.5}' | field id)
+
+    while [ "$(api $URL/runs/$ID | field status)" = pending ]; do sleep 1; done
+    api $URL/runs/$ID/residual -o residual.ecb
+    api $URL/runs/$ID/blocks.csv
+
+## Routes
+
+| Route | What it does |
+|-|-|
+| `POST /join`, `POST /login` | Take a `name` and a `password`, and return a bearer `token` |
+| `POST /logout`, `DELETE /me` | End the session, or delete the account and all of its data |
+| `PUT /recordings/:name` | Stores the body. 201, or if the name is in use, 200 for the same file and 409 for another |
+| `GET`, `DELETE /recordings/:name` | Download or delete a recording |
+| `POST /runs` | Queues a run, and returns it with 202. It honors an `Idempotency-Key` header |
+| `GET /runs/:id` | Its `status` is `pending`, `done` with a `summary`, or `failed` with a `failure` |
+| `GET /runs/:id/residual`, `GET /runs/:id/blocks.csv` | Its results, or 409 unless it's done |
+| `DELETE /runs/:id` | Deletes the run and its results, and stops it if it's pending |
+| `GET /recordings`, `GET /runs` | Lists, by name and newest first. Pass `limit`, and a page's `next` as `from` |
+| `GET /healthz` | Says that the server is up |
+
+An error looks like `{"error": "wrong_length", "message": "…"}`. A bad recording gets 400 with
+`bad_header` or `wrong_length`, and a run over two different rates gets 400 with `rate_mismatch`.
+
+## Recordings
+
+A recording, or a residual, is the four bytes `ECB1`, the sample rate in Hz and the sample count as
+unsigned 32-bit numbers, and then that many signed 16-bit mono samples. All are little-endian. It may
+have 2^26 samples, which is 23 minutes at 48 kHz.
+
+## The canceller
+
+| Setting | Range |
+|-|-|
+| `filter_length`, L | 1 to 32,768 samples |
+| `step_size`, μ | Above 0 and below 2 |
+| `double_talk_threshold`, T | Above 0. 0.5 suits an echo that's at least 6 dB below the far end |
+
+With x the last L far-end samples and d the microphone's, the residual is e = d − w·x. The
+coefficients w start at 0, and after each sample gain μ·e·x / (x·x + L).
+
+A block is 256 samples, and the last may be shorter. It's flagged as double-talk if the microphone's
+peak in it is over T times the far end's peak in it and the L − 1 samples before (Geigel's detector).
+The echo is still subtracted there, but w doesn't change.
+
+blocks.csv has `block`, `first_sample`, `sample_count`, `start_seconds`, `microphone_energy`,
+`residual_energy`, `erle_db` and `double_talk`. An energy is a sum of squared samples, as they're
+stored. ERLE is 10·log10(microphone energy / residual energy), and `undefined` if the microphone is
+silent. A silent residual counts as an energy of 1. A run's `summary` has the ERLE of all its
+unflagged blocks together, or null if that's undefined.
+
+## What's proved, and what's tested
+
+Proved:
+- A stored recording's file is as long as the sample count stored with it says, and a run's two
+  inputs have the same sample rate. Those two checks refuse nothing else. Reading the header from
+  an upload is only tested.
+- The canceller makes a residual file of the same length as the microphone's, and a finished run's
+  residual has the microphone's rate and sample count. The length is checked again as it's saved.
+- The conversion to a sample rounds a value that's in range, and clamps one that isn't. That every
+  residual sample goes through it on its way to the file is only tested.
+- The step that processes a block leaves the coefficients alone if it flags that block. Which blocks
+  it flags, and that each flag reaches its row of the report, are only tested.
+- A measured block's ERLE is undefined exactly when all of its microphone samples are 0. Otherwise
+  it's a decimal, which can't be infinite: that's checked on every call.
+- A stored row can be read only for a signed-in caller who owns it, in a change made for its owner,
+  or by the background worker. This trusts sign-in.
+
+Checked on every change: engineers change only their own rows, and stay within their limits.
+
+Only tested: the filter's arithmetic and the detector, against a plain version of each; the ERLE
+figures and the CSV; that an upload or a run survives crashes, power failures and a full disk; and
+that no route shows one engineer's data to another. test/run.stet runs the largest recording through
+the built server, and checks that one engineer's backlog doesn't hold up another.
