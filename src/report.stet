@@ -1,6 +1,7 @@
 // How well the echo was cancelled, as echo return loss enhancement (ERLE).
 import bytes { Bytes }
 import csv
+import json { Json }
 import ./pcm { Header }
 
 // A Decimal has no infinity and no NaN.
@@ -50,6 +51,7 @@ fn erle(microphone: Energy, residual: Energy) -> Decibels? {
 }
 
 pub data Summary { blocks: Size, double_talk_blocks: Size, erle_db: Decibels? }
+pub Summary is Json { writes_null = true }
 
 // The ERLE leaves out double-talk, where the residual is meant to keep the talker's voice.
 pub fn summarize(blocks: [Block]) -> Summary {

@@ -4,7 +4,7 @@ import tasks
 import server/scenarios { TestClient, remove_file, set_disk_fault, stored_rows, wait }
 import ./main
 import ./scenes { ann_with, file_of, run_body, samples_of, sign_up, start_run, upload, wait_for }
-import ./signals { echo_of, is_rounding_of, noise, plain_residual, with_talker }
+import ./signals { echo_of, is_rounding_of, noise, plain_residual, silence, with_talker }
 
 with scenarios
 
@@ -35,6 +35,18 @@ test "a run stores its residual, and says how well it did" {
     expect shown.int_at("summary.blocks") == 5 and shown.int_at("summary.double_talk_blocks") == 1
     expect shown.json_at("summary.erle_db").to_float() is some(erle) and 20.0 < erle < 30.0
     expect sign_up("bo").get("{path}/residual").status() == 404
+  })
+}
+
+test "a summary's ERLE is null if the microphone is silent or empty, or is all double-talk" {
+  (microphone, blocks, double_talk_blocks) =
+    each((silence(300), 2, 0), (silence(0), 0, 0), (noise(300, 20_000), 2, 2))
+  scenarios.run(main.main, () => {
+    ann = ann_with(noise(300, 1000), microphone)
+    summary = wait_for(ann, start_run(ann), "done").json_at("summary")
+    expect summary
+      == "\{\"blocks\":{blocks},\"double_talk_blocks\":{double_talk_blocks},\"erle_db\":null}"
+    expect ann.get("/runs").json_at("runs.0.summary") == summary
   })
 }
 
