@@ -1,5 +1,6 @@
 // Helpers for the tests that run the real server on a simulated network, disk and clock.
 import server/scenarios { Reply, TestClient, anonymous, as_user, becomes_true }
+import ./canceller { Settings }
 
 pub fn sign_up(name: Str) -> TestClient {
   as_user(name).with_login(anonymous().post("/join", "name={name}&password={name}+password", :form))
@@ -49,9 +50,14 @@ pub fn ann_with(far_end: [i16], microphone: [i16]) -> TestClient {
   ann
 }
 
+// What `run_body` asks for by default.
+pub const usual = Settings { filter_length: 8, step_size: 0.5, double_talk_threshold: 0.5 }
+
 // Starts a run over "far" and "mic", and returns its path.
-pub fn start_run(client: TestClient) -> Text {
-  reply = client.post("/runs", run_body("far", "mic"))
+pub fn start_run(client: TestClient, settings: Settings = usual) -> Text {
+  Settings { filter_length, step_size, double_talk_threshold } = settings
+  body = run_body("far", "mic", "{filter_length}", "{step_size}", "{double_talk_threshold}")
+  reply = client.post("/runs", body)
   expect reply.status() == 202
   "/runs/{reply.text_at("id")}"
 }

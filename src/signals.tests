@@ -18,6 +18,11 @@ pub fn echo_of(far_end: [i16]) -> List<i16> {
   )
 }
 
+// The same in a room with one reflection, of any delay.
+pub fn late_echo_of(far_end: [i16], delay: Size) -> List<i16> {
+  List.filled_by(far_end.size, n => i16(sample_at(far_end, n - delay) / 4))
+}
+
 fn sample_at(samples: [i16], n: Int) -> Int { Int(samples.get(n) else 0) }
 
 // Adds a loud talker to the samples from `from` up to `upto`.

@@ -3,19 +3,32 @@ import io
 import tasks
 import server/scenarios { TestClient, remove_file, set_disk_fault, stored_rows, wait }
 import ./main
-import ./scenes { ann_with, file_of, run_body, samples_of, sign_up, start_run, upload, wait_for }
-import ./signals { echo_of, is_rounding_of, noise, plain_residual, silence, with_talker }
+import ./scenes {
+  ann_with, file_of, run_body, samples_of, sign_up, start_run, upload, usual, wait_for,
+}
+import ./signals {
+  echo_of, is_rounding_of, late_echo_of, noise, plain_residual, silence, with_talker,
+}
 
 with scenarios
 
-// What `run_body` asks for.
-const usual = Settings { filter_length: 8, step_size: 0.5, double_talk_threshold: 0.5 }
-
-fn expect_residual(client: TestClient, path: Str, far_end: [i16], microphone: [i16]) {
+fn expect_residual(
+  client: TestClient,
+  path: Str,
+  far_end: [i16],
+  microphone: [i16],
+  settings: Settings = usual,
+) {
   _ = wait_for(client, path, "done")
   file = client.get("{path}/residual").bytes()
   expect file[..12] == file_of(microphone)[..12] and file.size == 12 + 2 * microphone.size
-  expect is_rounding_of(samples_of(file), plain_residual(usual, far_end, microphone))
+  expect is_rounding_of(samples_of(file), plain_residual(settings, far_end, microphone))
+}
+
+// The numbers of the blocks that a run's report flags as double-talk.
+fn flagged_blocks(client: TestClient, path: Str) -> Text {
+  rows = client.get("{path}/blocks.csv").body.lines()
+  rows.filter(row => row.ends_with(",true")).map(row => row.cut(',').0).join(" ")
 }
 
 // The library's own names in this folder begin with a dash.
@@ -77,6 +90,38 @@ test "the report describes the stored residual, with its double-talk and its sil
   })
 }
 
+test "a downloaded residual is clamped, whether or not the filter is frozen" {
+  // The filter learns to copy the far end, and then the microphone hears the opposite, so the error
+  // is about 60,000. Only the louder microphone is over the threshold.
+  heard: i16 = each(30_000, 30_001)
+  scenarios.run(main.main, () => {
+    settings = Settings { filter_length: 1, step_size: 0.1, double_talk_threshold: 1.0 }
+    loud = List.filled(256, i16(30_000))
+    (far_end, microphone) = (loud + [30_000, -30_000], loud + [-heard, heard])
+    ann = ann_with(far_end, microphone)
+    path = start_run(ann, settings)
+    expect_residual(ann, path, far_end, microphone, settings)
+    expect samples_of(ann.get("{path}/residual").bytes())[256..] == [-32_768, 32_767]
+
+    // The report measures the clamped samples.
+    last_row = ann.get("{path}/blocks.csv").body.lines()[2].split(',').list()
+    expect last_row[5] == "{32_768 * 32_768 + 32_767 * 32_767}"
+    expect last_row[7] == "{heard == 30_001}"
+  })
+}
+
+test "a downloaded residual is rounded, with halves away from zero" {
+  scenarios.run(main.main, () => {
+    // The first block leaves the coefficient at 0.5 * 2 * 1 / (1 + 1), and the second is frozen.
+    settings = Settings { filter_length: 1, step_size: 0.5, double_talk_threshold: 2.0 }
+    ann = ann_with(silence(255) + [1, 1, -1, 5, -5, 0], silence(255) + [2, 0, 0, 0, 0, 11])
+    path = start_run(ann, settings)
+    _ = wait_for(ann, path, "done")
+    expect flagged_blocks(ann, path) == "1"
+    expect samples_of(ann.get("{path}/residual").bytes())[255..] == [2, -1, 1, -3, 3, 11]
+  })
+}
+
 test "the residual is as long as the microphone, whatever the far end's length" {
   (far_count, microphone_count) = each((0, 0), (0, 300), (300, 0), (100, 513), (513, 100))
   scenarios.run(main.main, () => {
@@ -95,6 +140,30 @@ test "the filter carries on from one stretch to the next" {
     path = start_run(ann)
     expect_residual(ann, path, far_end, microphone)
     expect ann.get(path).int_at("summary.blocks") == 259
+  })
+}
+
+test "a long filter and its detector carry on from one stretch to the next" {
+  set_time_limit(120s)
+
+  // The talker stops at the boundary, starts there or spans it. Or the far end stops just before
+  // it, so that only the previous stretch shows that the next block is echo.
+  (talk_from, talk_upto, far_upto, flagged) = each(
+    (-100, 0, 800, "255"),
+    (0, 100, 800, "256"),
+    (-300, 300, 800, "254 255 256 257"),
+    (600, 700, -20, "258"),
+  )
+
+  scenarios.run(main.main, () => {
+    settings = Settings { ..usual, filter_length: 300 }
+    far_end = noise(stretch_size + far_upto, 10_000)
+    echo = late_echo_of(far_end + silence(800 - far_upto), 299)
+    microphone = with_talker(echo, stretch_size + talk_from, stretch_size + talk_upto)
+    ann = ann_with(far_end, microphone)
+    path = start_run(ann, settings)
+    expect_residual(ann, path, far_end, microphone, settings)
+    expect flagged_blocks(ann, path) == flagged
   })
 }
 
