@@ -1,5 +1,8 @@
 // The echo canceller: a normalized least-mean-squares filter that works a block at a time.
 import math
+import ./equations {
+  Pass, adapted, energy_of, error_of, is_louder_than_echo, is_rounded_and_clamped, loudest,
+}
 import ./report { Block }
 
 pub const block_size = 256
@@ -33,6 +36,21 @@ pub fn Canceller.new(settings: Settings) -> Canceller {
   }
 }
 
+// What the canceller has to do with these samples, from where it is now.
+pub spec fn Canceller.pass_over(self, far_end: [i16], microphone: [i16]) -> Pass {
+  require far_end.size == microphone.size
+
+  Pass { settings: @settings, initial: @coefficients, window: @history + far_end, microphone }
+}
+
+// Whether this is the canceller of `pass`, as sample n arrives.
+pub spec fn Canceller.has_reached(self, pass: Pass, n: Int) -> Bool {
+  0 <= n <= pass.microphone.size
+    and identical(@settings, pass.settings)
+    and identical(@coefficients, pass.coefficients(n))
+    and @history == pass.played(n, n)
+}
+
 pub data Output { residual: List<i16> = [], blocks: List<Block> = [] }
 
 // Processes the recordings' next stretch. Each but the last should be a whole number of blocks.
@@ -62,18 +80,26 @@ data Processed { residual: List<i16>, is_double_talk: Bool }
 // The detector sees all of a block before the filter does, so a talker who begins in the middle of
 // one freezes the whole of it.
 fn Canceller.process_block(edit self, far_end: [i16], microphone: [i16]) -> Processed {
-  require far_end.size == microphone.size, microphone.size <= block_size
+  require far_end.size == microphone.size, 1 <= microphone.size <= block_size
+  spec pass = (old self).pass_over(far_end, microphone)
   claim result.residual.size == microphone.size
   claim if result.is_double_talk { identical(@coefficients, old @coefficients) }
+  claim result.is_double_talk == pass.is_double_talk(0)
+  claim pass.has_residual(result.residual)
+  claim @has_reached(pass, microphone.size)
 
   // Every far-end sample whose echo the filter can find in this block.
   window = @history + far_end
   is_double_talk = has_near_end_talker(window, microphone, @settings.double_talk_threshold)
-  inputs = window.map(sample => F64(sample))
+  prove is_double_talk == pass.is_double_talk(0)
+  prove if is_double_talk {
+    every n in 0..=microphone.size { identical(pass.coefficients(n), @coefficients) }
+  }
+
   residual = if is_double_talk {
-    subtract_echo(@coefficients, inputs, microphone)
+    subtract_echo(@coefficients, window, microphone)
   } else {
-    subtract_echo_and_adapt(edit @coefficients, @settings.step_size, inputs, microphone)
+    subtract_echo_and_adapt(edit @coefficients, @settings, window, microphone)
   }
 
   @history = copy window[far_end.size..]
@@ -82,58 +108,99 @@ fn Canceller.process_block(edit self, far_end: [i16], microphone: [i16]) -> Proc
 
 // Geigel's detector: someone is talking if the microphone is louder than an echo could be.
 fn has_near_end_talker(window: [i16], microphone: [i16], threshold: Threshold) -> Bool {
+  claim result == is_louder_than_echo(microphone, window, threshold)
+
   F64(peak(microphone)) > threshold * F64(peak(window))
 }
 
 fn peak(samples: [i16]) -> Int {
   claim every sample in samples { Int(sample).abs() <= result }
   claim result == 0 or any sample in samples { Int(sample).abs() == result }
+  claim result == loudest(samples)
 
-  var loudest = 0
-  for sample in samples { loudest = max(loudest, Int(sample).abs()) }
-  loudest
+  var highest = 0
+  for sample in samples { highest = max(highest, Int(sample).abs()) }
+  highest
 }
 
-fn subtract_echo(coefficients: [F64], window: [F64], microphone: [i16]) -> List<i16> {
-  require window.size == coefficients.size - 1 + microphone.size
+fn subtract_echo(coefficients: [F64], window: [i16], microphone: [i16]) -> List<i16> {
+  require 1 <= coefficients.size <= 32_768, window.size == coefficients.size - 1 + microphone.size
   claim result.size == microphone.size
+  claim every at, sample in result {
+    is_rounded_and_clamped(
+      sample,
+      error_of(microphone[at], coefficients, window[at..at + coefficients.size]),
+    )
+  }
+
+  inputs = window.map(sample => F64(sample))
+  prove every at in 0..microphone.size {
+    identical(
+      inputs[at..at + coefficients.size],
+      window[at..at + coefficients.size].map(sample => F64(sample)),
+    )
+  }
 
   List.filled_by(microphone.size, at => {
-    to_sample(F64(microphone[at]) - math.dot(coefficients, window[at..at + coefficients.size]))
+    to_sample(F64(microphone[at]) - estimate_echo(coefficients, inputs[at..at + coefficients.size]))
   })
 }
 
 // Updates the coefficients after each sample.
 fn subtract_echo_and_adapt(
   edit coefficients: [F64],
-  step_size: F64,
-  window: [F64],
+  settings: Settings,
+  window: [i16],
   microphone: [i16],
 ) -> List<i16> {
-  require coefficients.size >= 1, window.size == coefficients.size - 1 + microphone.size
+  require coefficients.size == settings.filter_length, 1 <= microphone.size <= block_size
+  require window.size == coefficients.size - 1 + microphone.size
+  spec pass = Pass { settings, initial: old coefficients, window, microphone }
+  proved require not pass.is_double_talk(0)
   claim result.size == microphone.size
+  claim pass.has_residual(result)
+  claim identical(coefficients, pass.coefficients(microphone.size))
 
   length = coefficients.size
+  inputs = window.map(sample => F64(sample))
 
   // This keeps the step finite when the far end is silent. It's the energy of a signal of ±1.
-  regularization = F64(length)
+  regularization = length
 
-  // The running energy never drifts, since it's a sum of whole numbers that's below 2^53.
-  var energy = math.dot(window[..length - 1], window[..length - 1]), residual = List<i16>()
+  var energy = window[..length - 1].sum(sample => Int(sample) * Int(sample)), residual = List<i16>()
   for at, heard in microphone {
-    recent = window[at..at + length]
-    energy += recent[length - 1] * recent[length - 1]
-    error = F64(heard) - math.dot(coefficients, recent)
-    add_scaled(edit coefficients, recent, step_size * error / (energy + regularization))
-    energy -= recent[0] * recent[0]
+    invariant energy == energy_of(window[at..at + length - 1]) and residual.size == at
+    invariant identical(coefficients, pass.coefficients(at))
+    invariant pass.has_residual(residual)
+
+    recent = inputs[at..at + length]
+    energy += Int(window[at + length - 1]) * Int(window[at + length - 1])
+    prove energy == energy_of(window[at..at + length])
+    prove identical(recent, window[at..at + length].map(sample => F64(sample)))
+    error = F64(heard) - estimate_echo(coefficients, recent)
+    prove identical(error, pass.error(at))
+    add_scaled(edit coefficients, recent, settings.step_size * error / F64(energy + regularization))
+    prove identical(
+      coefficients,
+      adapted(heard, pass.coefficients(at), window[at..at + length], settings.step_size),
+    )
+    energy -= Int(window[at]) * Int(window[at])
     residual.push(to_sample(error))
   }
 
   residual
 }
 
+fn estimate_echo(coefficients: [F64], recent: [F64]) -> F64 {
+  require recent.size == coefficients.size
+  claim identical(result, math.dot(coefficients, recent))
+
+  math.dot(coefficients, recent)
+}
+
 simd fn add_scaled(edit sums: [F64], values: [F64], scale: F64) {
   require values.size == sums.size
+  claim every i, sum in sums { identical(sum, (old sums)[i] + scale * values[i]) }
 
   for i in 0..sums.size { sums[i] += scale * values[i] }
 }
@@ -143,6 +210,7 @@ fn to_sample(value: F64) -> i16 {
   claim if value >= 32_767.0 { result == 32_767 }
   claim if value <= -32_768.0 { result == -32_768 }
   claim if -32_768.0 <= value <= 32_767.0 { F64(result) == value.round() }
+  claim is_rounded_and_clamped(result, value)
 
   i16(value.round().to_int_clamped(-32_768, 32_767))
 }

@@ -1,0 +1,111 @@
+// What the canceller has to compute, as README.md defines it. Only claims use this. It goes a
+// sample at a time, and shares no code with the canceller but `math.dot`.
+import math
+import ./canceller { Settings }
+
+// The canceller's work on some samples, starting from the coefficients `initial`. `window` is the
+// far end, from L - 1 samples before the microphone's first.
+pub spec data Pass {
+  settings: Settings,
+  initial: List<F64>,
+  window: List<i16>,
+  microphone: List<i16>,
+}
+  where initial.size == settings.filter_length
+    and window.size == settings.filter_length - 1 + microphone.size
+
+pub spec fn loudest(samples: [i16]) -> Int {
+  claim 0 <= result <= 32_768
+  claim every sample in samples { Int(sample).abs() <= result }
+  claim result == 0 or any sample in samples { Int(sample).abs() == result }
+
+  last = samples.last() else return 0
+  max(loudest(samples[..samples.size - 1]), Int(last).abs())
+}
+
+pub spec fn energy_of(samples: [i16]) -> Int { samples.sum(sample => Int(sample) * Int(sample)) }
+
+// Geigel's detector.
+pub spec fn is_louder_than_echo(microphone: [i16], window: [i16], threshold: F64) -> Bool {
+  F64(loudest(microphone)) > threshold * F64(loudest(window))
+}
+
+// e = d - w·x
+pub spec fn error_of(heard: i16, coefficients: [F64], recent: [i16]) -> F64 {
+  opaque
+
+  require recent.size == coefficients.size <= 32_768
+
+  F64(heard) - math.dot(coefficients, recent.map(sample => F64(sample)))
+}
+
+// w + μ·e·x / (x·x + L)
+pub spec fn adapted(heard: i16, coefficients: [F64], recent: [i16], step_size: F64) -> [F64] {
+  opaque
+
+  require recent.size == coefficients.size <= 32_768
+  claim result.size == coefficients.size
+
+  error = error_of(heard, coefficients, recent)
+  gain = step_size * error / F64(energy_of(recent) + recent.size)
+  range_list(0, recent.size).map(i => coefficients[i] + gain * F64(recent[i]))
+}
+
+// Whether `sample` is `value` rounded, or the nearest end of the 16-bit range if it's outside that.
+pub spec fn is_rounded_and_clamped(sample: i16, value: F64) -> Bool {
+  opaque
+
+  (if value >= 32_767.0 { sample == 32_767 })
+    and (if value <= -32_768.0 { sample == -32_768 })
+    and (if -32_768.0 <= value <= 32_767.0 { F64(sample) == value.round() })
+}
+
+// The far-end samples whose echo the filter can find in the microphone's `from` up to `upto`.
+pub spec fn Pass.played(self, from: Int, upto: Int) -> [i16] {
+  require 0 <= from <= upto <= @microphone.size
+
+  @window[from..upto + @settings.filter_length - 1]
+}
+
+pub spec fn Pass.is_double_talk(self, block: Int) -> Bool {
+  opaque
+
+  require 0 <= 256 * block < @microphone.size
+
+  (from, upto) = (256 * block, min(256 * block + 256, @microphone.size))
+  is_louder_than_echo(@microphone[from..upto], @played(from, upto), @settings.double_talk_threshold)
+}
+
+// The coefficients as sample n arrives.
+pub spec fn Pass.coefficients(self, n: Int) -> [F64] {
+  require 0 <= n <= @microphone.size
+  claim result.size == @settings.filter_length
+
+  if n == 0 { return @initial }
+  before = @coefficients(n - 1)
+  if @is_double_talk((n - 1) / 256) { return before }
+  adapted(@microphone[n - 1], before, @played(n - 1, n), @settings.step_size)
+}
+
+// Sample n of the residual, before it's rounded and clamped.
+pub spec fn Pass.error(self, n: Int) -> F64 {
+  require 0 <= n < @microphone.size
+
+  error_of(@microphone[n], @coefficients(n), @played(n, n + 1))
+}
+
+// Whether the residual begins with these samples.
+pub spec fn Pass.has_residual(self, samples: [i16]) -> Bool {
+  samples.size <= @microphone.size
+    and every n, sample in samples { is_rounded_and_clamped(sample, @error(n)) }
+}
+
+// The coefficients are the same at every sample of a flagged block, and after its last.
+pub proof fn double_talk_freezes_the_filter(pass: Pass, block: Int, n: Int) {
+  require 0 <= 256 * block < pass.microphone.size, pass.is_double_talk(block)
+  require 256 * block <= n <= min(256 * block + 256, pass.microphone.size)
+  decreases n
+  claim identical(pass.coefficients(n), pass.coefficients(256 * block))
+
+  if n > 256 * block { double_talk_freezes_the_filter(pass, block, n - 1) }
+}
