@@ -56,19 +56,35 @@ pub data Output { residual: List<i16> = [], blocks: List<Block> = [] }
 // Processes the recordings' next stretch. Each but the last should be a whole number of blocks.
 pub fn Canceller.process(edit self, far_end: [i16], microphone: [i16]) -> Output {
   require far_end.size == microphone.size
+  spec pass = (old self).pass_over(far_end, microphone)
   claim result.residual.size == microphone.size
   claim result.blocks.size == microphone.size.ceil_div(256)
   claim if result.blocks.all(block => block.is_double_talk) {
     identical(@coefficients, old @coefficients)
   }
 
+  claim pass.has_output(result.residual, result.blocks)
+  claim @has_reached(pass, microphone.size)
+
   var output = Output {}
   for index in 0..microphone.size.ceil_div(block_size) {
+    invariant output.residual.size == min(256 * index, microphone.size)
+    invariant pass.has_output(output.residual, output.blocks)
+    invariant @has_reached(pass, output.residual.size)
+
     from = index * block_size
     upto = min(from + block_size, microphone.size)
+    prove pass.played(from, from) + far_end[from..upto] == pass.played(from, upto)
+    prove identical(
+      @pass_over(far_end[from..upto], microphone[from..upto]),
+      pass.stretch(from, upto),
+    )
     Processed { residual, is_double_talk } =
       @process_block(far_end[from..upto], microphone[from..upto])
-    output.blocks.push(Block.measure(microphone[from..upto], residual, is_double_talk))
+    block = Block.measure(microphone[from..upto], residual, is_double_talk)
+    prove pass.stretch(from, upto).has_block(residual, 0, block)
+    proof equations.stretches_join(pass, output.residual, output.blocks, residual, [block])
+    output.blocks.push(block)
     output.residual.extend(residual)
   }
 

@@ -1,7 +1,10 @@
 // What the canceller has to compute, as README.md defines it. Only claims use this. It goes a
 // sample at a time, and shares no code with the canceller but `math.dot`.
+part proofs/stretches
+
 import math
 import ./canceller { Settings }
+import ./report { Block }
 
 // The canceller's work on some samples, starting from the coefficients `initial`. `window` is the
 // far end, from L - 1 samples before the microphone's first.
@@ -23,7 +26,11 @@ pub spec fn loudest(samples: [i16]) -> Int {
   max(loudest(samples[..samples.size - 1]), Int(last).abs())
 }
 
-pub spec fn energy_of(samples: [i16]) -> Int { samples.sum(sample => Int(sample) * Int(sample)) }
+pub spec fn energy_of(samples: [i16]) -> Int {
+  claim result >= 0 and (result == 0) == samples.all(sample => sample == 0)
+
+  samples.sum(sample => Int(sample) * Int(sample))
+}
 
 // Geigel's detector.
 pub spec fn is_louder_than_echo(microphone: [i16], window: [i16], threshold: F64) -> Bool {
@@ -100,6 +107,41 @@ pub spec fn Pass.has_residual(self, samples: [i16]) -> Bool {
     and every n, sample in samples { is_rounded_and_clamped(sample, @error(n)) }
 }
 
+// Whether `block` is this row of the report, for that residual.
+pub spec fn Pass.has_block(self, residual: [i16], index: Int, block: Block) -> Bool {
+  (from, upto) = (256 * index, min(256 * index + 256, @microphone.size))
+  0 <= from < upto <= residual.size
+    and block.is_double_talk == @is_double_talk(index)
+    and block.microphone_energy == energy_of(@microphone[from..upto])
+    and block.residual_energy == energy_of(residual[from..upto])
+}
+
+// Whether the residual and the report begin with these samples and their blocks.
+pub spec fn Pass.has_output(self, residual: [i16], blocks: [Block]) -> Bool {
+  @has_residual(residual)
+    and blocks.size == (residual.size + 255) / 256
+    and every index, block in blocks { @has_block(residual, index, block) }
+}
+
+// Whether the samples `from` up to `upto` are whole blocks.
+pub spec fn Pass.is_stretch(self, from: Int, upto: Int) -> Bool {
+  0 <= from <= upto <= @microphone.size
+    and from % 256 == 0
+    and (upto % 256 == 0 or upto == @microphone.size)
+}
+
+// The work on just those samples.
+pub spec fn Pass.stretch(self, from: Int, upto: Int) -> Pass {
+  require @is_stretch(from, upto)
+
+  Pass {
+    settings: @settings,
+    initial: @coefficients(from),
+    window: @played(from, upto),
+    microphone: @microphone[from..upto],
+  }
+}
+
 // The coefficients are the same at every sample of a flagged block, and after its last.
 pub proof fn double_talk_freezes_the_filter(pass: Pass, block: Int, n: Int) {
   require 0 <= 256 * block < pass.microphone.size, pass.is_double_talk(block)
@@ -108,4 +150,31 @@ pub proof fn double_talk_freezes_the_filter(pass: Pass, block: Int, n: Int) {
   claim identical(pass.coefficients(n), pass.coefficients(256 * block))
 
   if n > 256 * block { double_talk_freezes_the_filter(pass, block, n - 1) }
+}
+
+// What a reader of the report can rely on, for each of its rows.
+pub proof fn row_is_true(pass: Pass, residual: [i16], blocks: [Block], index: Int) {
+  spec from = 256 * index
+  spec upto = min(from + 256, pass.microphone.size)
+
+  require pass.has_output(residual, blocks), 0 <= index < blocks.size
+
+  claim if blocks[index].is_double_talk {
+    every n in from..=upto { identical(pass.coefficients(n), pass.coefficients(from)) }
+  } by {
+    prove every n in from..=upto { identical(pass.coefficients(n), pass.coefficients(from)) } by {
+      double_talk_freezes_the_filter(pass, index, n)
+    }
+  }
+
+  claim if blocks[index].erle() returns decibels {
+    (decibels is none) == pass.microphone[from..upto].all(sample => sample == 0)
+  }
+
+  // Silence is never taken for a talker.
+  claim if pass.microphone[from..upto].all(sample => sample == 0) {
+    not blocks[index].is_double_talk
+  }
+
+  prove pass.has_block(residual, index, blocks[index])
 }

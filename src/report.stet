@@ -2,6 +2,7 @@
 import bytes { Bytes }
 import csv
 import json { Json }
+import ./equations { energy_of }
 import ./pcm { Header }
 
 // A Decimal has no infinity and no NaN.
@@ -23,11 +24,14 @@ pub fn Block.measure(microphone: [i16], residual: [i16], is_double_talk: Bool) -
 
   claim (result.microphone_energy == 0) == microphone.all(sample => sample == 0)
   claim result.is_double_talk == is_double_talk
+  claim result.microphone_energy == energy_of(microphone)
+  claim result.residual_energy == energy_of(residual)
 
   Block { microphone_energy: energy(microphone), residual_energy: energy(residual), is_double_talk }
 }
 
 fn energy(samples: [i16]) -> Energy {
+  claim result == energy_of(samples)
   claim (result == 0) == samples.all(sample => sample == 0)
 
   var total = 0
