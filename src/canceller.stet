@@ -29,6 +29,8 @@ pub type Canceller { settings: Settings, pub readonly coefficients: List<F64>, h
   claim @history.size == @settings.filter_length - 1
 
 pub fn Canceller.new(settings: Settings) -> Canceller {
+  claim result.has_reached(Pass.whole(settings, [], []), 0)
+
   Canceller {
     settings,
     coefficients: List.filled(settings.filter_length, 0.0),

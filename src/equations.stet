@@ -17,6 +17,15 @@ pub spec data Pass {
   where initial.size == settings.filter_length
     and window.size == settings.filter_length - 1 + microphone.size
 
+// A whole run. The coefficients start at 0, and the far end is silent before its start.
+pub spec fn Pass.whole(settings: Settings, far_end: [i16], microphone: [i16]) -> Pass {
+  require far_end.size == microphone.size
+
+  initial = range_list(0, settings.filter_length).map(_ => 0.0)
+  window = range_list(1, settings.filter_length).map(_ => i16(0)) + far_end
+  Pass { settings, initial, window, microphone }
+}
+
 pub spec fn loudest(samples: [i16]) -> Int {
   claim 0 <= result <= 32_768
   claim every sample in samples { Int(sample).abs() <= result }

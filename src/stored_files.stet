@@ -5,6 +5,15 @@ import server/attachments { File }
 import server/blobs
 import ./state { database }
 
+// Whether the file is as long as `contents`, and each read of it so far has given those bytes.
+pub spec fn holds(file: File, contents: [u8]) -> Bool {
+  contents.size == file.blob.size and every read(which, at, size) returned found {
+    if which == file {
+      at + size <= contents.size and found == contents[at..at + size]
+    }
+  }
+}
+
 // Returns `size` bytes of the file, from the offset `at`.
 pub fn read(file: File, at: Size, size: Size) -> List<u8> {
   claim if succeeds { result.size == size }

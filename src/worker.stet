@@ -11,8 +11,9 @@ import server/private_rows { Private }
 import server/rules
 import server/saved_state { Operator, Tx }
 import ./access
-import ./canceller { Canceller, Settings }
-import ./pcm
+import ./canceller { Canceller, Output, Settings }
+import ./equations { Pass }
+import ./pcm { samples_in }
 import ./recording { Recording }
 import ./report { Block, Report }
 import ./run { Failure, Inputs, Run }
@@ -97,19 +98,56 @@ fn end_run(edit state: State, edit tx: Tx, operator: Operator, key: RunKey, end:
 
 data Outcome { residual_file: List<u8>, blocks: List<Block> }
 
+// What a run's two files hold.
+spec data Contents { far_end: List<u8>, microphone: List<u8> }
+
+// Whether everything that has been read of the inputs agrees with these contents.
+spec fn Contents.were_read(self, inputs: Inputs) -> Bool {
+  stored_files.holds(inputs.far_end.file, @far_end)
+    and stored_files.holds(inputs.microphone.file, @microphone)
+}
+
+// The work that they call for, on their first `count` samples.
+spec fn Contents.pass(self, settings: Settings, count: Int) -> Pass {
+  Pass.whole(settings, samples_in(@far_end, 0, count), samples_in(@microphone, 0, count))
+}
+
 // Stops early, and returns none, once `is_deleted` is true.
 fn cancel_echo(inputs: Inputs, settings: Settings, is_deleted: fn() -> Bool) -> Outcome? {
+  spec count = inputs.microphone.header.sample_count
   claim if succeeds and result is some(outcome) {
     outcome.residual_file.size == inputs.microphone.file.blob.size
   }
 
+  claim if succeeds and result is some(outcome) {
+    pcm.has_header(outcome.residual_file, inputs.microphone.header)
+  }
+
+  // The samples in the residual's file, and the report's blocks, are what the equations give.
+  claim if succeeds and result is some(outcome) {
+    every contents: Contents {
+      if contents.were_read(inputs) {
+        contents.pass(settings, count)
+          .has_output(samples_in(outcome.residual_file, 0, count), outcome.blocks)
+      }
+    }
+  }
+
   header = inputs.microphone.header
+  prove inputs.microphone.file.blob.size == 12 + 2 * count
   var filter = Canceller(settings), residual_file = header.to_bytes(), blocks = List<Block>()
   residual_file.reserve(header.file_size())
 
   var from = 0
   while from < header.sample_count {
     invariant 0 <= from <= header.sample_count and residual_file.size == 12 + 2 * from
+    invariant from % 256 == 0 or from == count
+    invariant pcm.has_header(residual_file, header)
+    invariant every contents: Contents {
+      if contents.were_read(inputs) {
+        is_under_way(contents.pass(settings, count), filter, residual_file, blocks, from)
+      }
+    }
 
     if is_deleted() { return none }
 
@@ -117,15 +155,37 @@ fn cancel_echo(inputs: Inputs, settings: Settings, is_deleted: fn() -> Bool) -> 
     far_end = read_samples(inputs.far_end, from, upto)
     microphone = read_samples(inputs.microphone, from, upto)
 
-    // Work on another thread can't edit our variables, so it returns a new filter.
-    (next, output) = cores.compute(() => {
-      var working = copy filter
-      processed = working.process(far_end, microphone)
-      (working, processed)
-    }) else fail error.unavailable("the run was interrupted")
-
-    filter = next
+    spec (filter_before, file_before) = (filter, residual_file)
+    output = process_in_background(edit filter, far_end, microphone)
     pcm.append_samples(edit residual_file, output.residual)
+    prove every contents: Contents {
+      if contents.were_read(inputs) {
+        is_under_way(
+          contents.pass(settings, count),
+          filter,
+          residual_file,
+          blocks + output.blocks,
+          upto,
+        )
+      }
+    } by {
+      pass = contents.pass(settings, count)
+      prove is_under_way(pass, filter_before, file_before, blocks, from)
+      prove far_end == samples_in(contents.far_end, from, upto)
+      prove microphone == samples_in(contents.microphone, from, upto)
+      prove pass.played(from, from) + far_end == pass.played(from, upto)
+      prove microphone == pass.microphone[from..upto]
+      prove identical(filter_before.pass_over(far_end, microphone), pass.stretch(from, upto))
+      prove samples_in(residual_file, 0, upto) == samples_in(file_before, 0, from) + output.residual
+      equations.stretches_join(
+        pass,
+        samples_in(file_before, 0, from),
+        blocks,
+        output.residual,
+        output.blocks,
+      )
+    }
+
     blocks.extend(output.blocks)
     from = upto
   }
@@ -133,10 +193,45 @@ fn cancel_echo(inputs: Inputs, settings: Settings, is_deleted: fn() -> Bool) -> 
   Outcome { residual_file, blocks }
 }
 
+// `Canceller.process`, on another thread.
+fn process_in_background(edit filter: Canceller, far_end: [i16], microphone: [i16]) -> Output {
+  require far_end.size == microphone.size
+  spec pass = (old filter).pass_over(far_end, microphone)
+  claim if succeeds { result.residual.size == microphone.size }
+  claim if succeeds { pass.has_output(result.residual, result.blocks) }
+  claim if succeeds { filter.has_reached(pass, microphone.size) }
+
+  // Work on another thread can't edit our variables, so it returns a new filter.
+  (next, output) = cores.compute(() => {
+    var working = copy filter
+    processed = working.process(far_end, microphone)
+    (working, processed)
+  }) else fail error.unavailable("the run was interrupted")
+
+  filter = next
+  output
+}
+
+// Whether these are the filter and the results of `pass` after `done` samples.
+spec fn is_under_way(
+  pass: Pass,
+  filter: Canceller,
+  residual_file: [u8],
+  blocks: [Block],
+  done: Int,
+) -> Bool {
+  filter.has_reached(pass, done) and pass.has_output(samples_in(residual_file, 0, done), blocks)
+}
+
 // A recording is silent after its end.
 fn read_samples(source: Recording, from: pcm.SampleCount, upto: pcm.SampleCount) -> List<i16> {
   require from <= upto
   claim if succeeds { result.size == upto - from }
+  claim if succeeds {
+    every contents: List<u8> {
+      if stored_files.holds(source.file, contents) { result == samples_in(contents, from, upto) }
+    }
+  }
 
   var samples = List<i16>()
   count = min(upto, source.header.sample_count) - from
