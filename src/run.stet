@@ -2,6 +2,7 @@
 import server/attachments { File }
 import server/store
 import ./canceller { Settings }
+import ./pcm { Header }
 import ./recording { Description, Recording }
 import ./report { Summary }
 
@@ -49,6 +50,9 @@ pub fn Run.new(
   settings: Settings,
   now: Moment,
 ) -> Run {
+  claim result.progress is :pending(held) and identical(held, inputs)
+  claim identical(result.settings, settings)
+
   Run {
     far_end: inputs.far_end.describe(far_end_name),
     microphone: inputs.microphone.describe(microphone_name),
@@ -58,9 +62,23 @@ pub fn Run.new(
   }
 }
 
-pub fn Run.finish(edit self, take residual: File, take report: File, summary: Summary) {
-  recorded = Recording.of(@microphone.header, residual)
-    else panic("a residual is as long as its microphone recording")
+// `header` is the one that the residual's file begins with.
+pub fn Run.finish(
+  edit self,
+  header: Header,
+  take residual: File,
+  take report: File,
+  summary: Summary,
+) {
+  require header == @microphone.header
+  claim @progress is :done(results)
+    and results.residual.header == header
+    and results.residual.file == residual
+    and results.report == report
+    and results.summary == summary
+
+  recorded =
+    Recording.of(header, residual) else panic("a residual is as long as its microphone recording")
   @progress = :done(Results { residual: recorded, report, summary })
 }
 

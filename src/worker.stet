@@ -45,6 +45,20 @@ pub fn add_to(edit router: http.Router<Text>) {
 
 // This can be repeated after a crash, so it does nothing unless the run is still pending.
 fn try_run(operator: Operator, job: jobs.Job<RunKey>) {
+  // What's saved for a run was made from that run's recordings and settings.
+  claim before cancel_echo(used_inputs, used_settings, _) {
+    any access.Viewer.run(asker, _, id) returned some(found) {
+      asker.key(id) == (job.value.owner, job.value.id)
+        and found.progress is :pending(its_inputs)
+        and identical(used_inputs, its_inputs)
+        and identical(used_settings, found.settings)
+    }
+  }
+
+  claim before save(_, saved_key, saved) {
+    saved_key == job.value and last cancel_echo returned some(made) and made == saved
+  }
+
   key = job.value
   viewer = access.worker_for(operator, key.owner)
   wanted = viewer.run(database.state(), key.id) else return
@@ -62,6 +76,16 @@ fn try_run(operator: Operator, job: jobs.Job<RunKey>) {
 
 // Both files are saved in one change, so a run never has just one.
 fn save(operator: Operator, key: RunKey, outcome: Outcome) {
+  claim before attachments.create_many(contents: contents) {
+    contents.size == 2
+      and contents[0] == outcome.residual_file
+      and bytes.spells(contents[1], Report { block_size: 256, blocks: outcome.blocks })
+  }
+
+  // The header that's stored beside the residual is its file's first twelve bytes.
+  claim before Run.finish(header: header) { pcm.has_header(outcome.residual_file, header) }
+
+  header = pcm.read_header(outcome.residual_file) else panic("a residual begins with its header")
   summary = report.summarize(outcome.blocks)
   report_file = bytes.encode(Report { block_size: canceller.block_size, blocks: outcome.blocks })
   attachments.create_many(
@@ -72,7 +96,7 @@ fn save(operator: Operator, key: RunKey, outcome: Outcome) {
     database,
     (state, tx, files) => {
       end_run(edit state, edit tx, operator, key, pending => {
-        pending.finish(residual: files[0], report: files[1], summary)
+        pending.finish(header, residual: files[0], report: files[1], summary)
       })
     },
   )
