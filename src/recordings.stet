@@ -1,7 +1,6 @@
 // The routes for each engineer's recordings.
 import error
 import json { Json }
-import streams
 import server/attachments { File }
 import server/http { Request, Response, SignedIn }
 import server/private_rows { Private }
@@ -13,6 +12,7 @@ import ./paging { PageQuery }
 import ./pcm
 import ./recording { Description, Recording }
 import ./state { database, RecordingName, State }
+import ./upload { Upload }
 
 pub fn add_routes(edit router: http.Router<Text>) {
   router.with(http.Options { max_body: recording.max_file_size, stream_body: true }, group => {
@@ -31,22 +31,28 @@ pub fn view(shown: Description) -> RecordingView {
   RecordingView { name: shown.name, sample_rate, sample_count, sha256: shown.sha256 }
 }
 
-// `attachments.receive` would store the body without showing us its header, so this reads that
-// first, and then passes the whole body on.
 fn upload(caller: SignedIn<Text>, edit out: http.Stream, name: RecordingName, request: Request) {
-  var body = streams.Buffer.new()
-  _ = body.fill(pcm.header_size, () => out.next_chunk(request))
-  header = pcm.read_header(body.buffered()) else fail error.bad_request(
-    "A recording begins with ECB1, a sample rate above 0 and a sample count.",
-    code: "bad_header",
-  )
+  // With Upload's claims, these say that the header that's stored beside the file is the file's
+  // first twelve bytes.
+  claim before Recording.of(header, _) {
+    any Upload.begin returned begun { begun.header == header }
+  }
 
+  claim Upload.begin.calls.size <= 1
+  claim never uses http.Stream.next_chunk except [Upload.begin, Upload.next]
+
+  var body = Upload.begin(edit out, request)
+  header = body.header
   response = attachments.create(
     rules.caller(caller),
     caller.id,
     database.upload_folder(),
     recording.max_file_size,
-    () => body.next(() => out.next_chunk(request)),
+    () => {
+      claim if succeeds { body.passed_on == old body.passed_on + (result else []) }
+
+      body.next(edit out, request)
+    },
     database,
     (state, tx, file) => save(edit state, tx, name, header, file),
   )

@@ -1,5 +1,7 @@
 import tasks
-import server/scenarios { anonymous, kill, start, stored_rows }
+import server/scenarios {
+  TestClient, anonymous, close, kill, start, stored_rows, wait, write_bytes,
+}
 import ./main
 import ./scenes { file_of, sign_up }
 
@@ -39,6 +41,60 @@ test "a file is refused unless it has a header, and the length which that says" 
 
     expect stored_rows("recordings").is_empty()
     expect scenes.upload(ann, "empty", file_of([])).status() == 201
+  })
+}
+
+// Sends the head of an upload on the connection "raw", and leaves the body to the caller.
+fn begin_upload(client: TestClient, size: Size) -> scenarios.Reply {
+  credentials = client.headers.map(((name, value)) => "{name}: {value}\r\n").join("")
+  head = "PUT /recordings/far HTTP/1.1\r\nhost: 127.0.0.1\r\ncontent-length: {size}\r\n"
+  write_bytes("raw", "{head}{credentials}\r\n", 1s)
+}
+
+fn has_status(reply: scenarios.Reply, status: Int) -> Bool {
+  reply.bytes().starts_with("HTTP/1.1 {status} ")
+}
+
+test "a file is stored whole, with its own header, however it's split on the way" {
+  piece_size = each(1, 5, 11, 12, 13)
+  scenarios.run(main.main, () => {
+    ann = sign_up("ann")
+    bytes = file_of([1, -2, 3], rate: 0x0102_0304)
+    var reply = begin_upload(ann, bytes.size)
+    for piece in bytes.chunks(piece_size) { reply = write_bytes("raw", piece, 1s) }
+
+    expect has_status(reply, 201) and ann.get("/recordings/far").bytes() == bytes
+    listed = ann.get("/recordings")
+    expect listed.int_at("recordings.0.sample_rate") == 0x0102_0304
+    expect listed.int_at("recordings.0.sample_count") == 3
+  })
+}
+
+test "an upload that's broken off isn't stored, even if what came is a whole recording" {
+  scenarios.run(main.main, () => {
+    bytes = file_of([1, 2])
+    _ = begin_upload(sign_up("ann"), bytes.size + 2)
+    _ = write_bytes("raw", bytes, 1s)
+    close("raw")
+    wait(2m)
+    expect stored_rows("recordings").is_empty()
+  })
+}
+
+test "an upload isn't stored if its account is deleted before it ends" {
+  scenarios.run(main.main, () => {
+    (ann, bytes) = (sign_up("ann"), file_of([1, 2]))
+    _ = begin_upload(ann, bytes.size)
+    _ = write_bytes("raw", bytes[..14], 1s)
+    expect ann.delete("/me").status() == 204
+    expect has_status(write_bytes("raw", bytes[14..], 1s), 401)
+    expect stored_rows("recordings").is_empty()
+  })
+}
+
+test "a recording of more than 2^26 samples is refused" {
+  scenarios.run(main.main, () => {
+    expect has_status(begin_upload(sign_up("ann"), 12 + 2 * ((1 << 26) + 1)), 413)
   })
 }
 

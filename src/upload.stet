@@ -1,0 +1,40 @@
+// A recording that's still arriving, whose header has been read.
+import error
+import streams
+import server/http { Request }
+import ./pcm { Header }
+
+// `attachments.receive` would store the body without showing us its header, so this reads that
+// first, and then passes the whole body on.
+pub unique type Upload {
+  pub readonly header: Header,
+  body: streams.Buffer,
+  // All that `next` has returned, which is what gets stored.
+  pub readonly passed_on: ProofOnly<List<u8>> = proof_only([]),
+}
+  claim pcm.has_header(@passed_on + @body.buffered(), @header)
+
+// Fails with 400 unless the body begins with a header.
+pub fn Upload.begin(edit out: http.Stream, request: Request) -> Upload {
+  claim if succeeds { result.passed_on == [] }
+
+  var body = streams.Buffer.new()
+  _ = body.fill(pcm.header_size, () => out.next_chunk(request))
+  header = pcm.read_header(body.buffered()) else fail error.bad_request(
+    "A recording begins with ECB1, a sample rate above 0 and a sample count.",
+    code: "bad_header",
+  )
+
+  Upload { header, body }
+}
+
+// Returns the next part of the file, or none after the last.
+pub fn Upload.next(edit self, edit out: http.Stream, request: Request) -> List<u8>? {
+  claim @header == old @header
+  claim if succeeds { @passed_on == old @passed_on + (result else []) }
+  claim if succeeds { pcm.has_header(@passed_on, @header) }
+
+  chunk = @body.next(() => out.next_chunk(request))
+  @passed_on = proof_only(@passed_on + (chunk else []))
+  chunk
+}
