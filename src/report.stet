@@ -59,6 +59,11 @@ pub Summary is Json { writes_null = true }
 
 // The ERLE leaves out double-talk, where the residual is meant to keep the talker's voice.
 pub fn summarize(blocks: [Block]) -> Summary {
+  claim result.blocks == blocks.size
+  claim result.double_talk_blocks == blocks.count(block => block.is_double_talk)
+  claim (result.erle_db is none)
+    == blocks.all(block => block.is_double_talk or block.microphone_energy == 0)
+
   echo_only = blocks.filter(block => not block.is_double_talk)
   Summary {
     blocks: blocks.size,
@@ -81,8 +86,26 @@ const columns: List<Text> = [
   "double_talk",
 ]
 
+// Whether these cells show the block's number, its energies and its flag, and whether it has an
+// ERLE.
+spec fn is_row_of(cells: [Text], index: Int, block: Block) -> Bool {
+  cells.size == 8
+    and cells[0] == signed_decimal(index)
+    and cells[4] == signed_decimal(block.microphone_energy)
+    and cells[5] == signed_decimal(block.residual_energy)
+    and (cells[6] == "undefined") == (block.microphone_energy == 0)
+    and cells[7] == if block.is_double_talk { "true" } else { "false" }
+}
+
 // `header` is the microphone recording's.
 pub fn Report.to_sheet(self, header: Header) -> csv.Writer {
+  // After the columns' names, there's one row for each block, in order.
+  claim csv.Writer.write_row.calls.size == 1 + @blocks.size
+  claim before csv.Writer.write_row(_, cells) {
+    index = csv.Writer.write_row.calls.size - 1
+    index < 0 or (index < @blocks.size and is_row_of(cells, index, @blocks[index]))
+  }
+
   var sheet = csv.Writer.for_programs(',')
   sheet.write_row(columns)
   for index, block in @blocks {

@@ -32,6 +32,12 @@ test "the summary adds up the energy outside double-talk" {
   expect summarize([]) == Summary { blocks: 0, double_talk_blocks: 0, erle_db: none }
 }
 
+test "the summary has room for the longest and loudest recording" {
+  loudest = List.filled(256, i16(-32_768))
+  blocks = List.filled((1 << 26) / 256, Block.measure(loudest, loudest, false))
+  expect summarize(blocks).erle_db == 0.00
+}
+
 test "the sheet has a row for each block" {
   blocks: List<Block> = [
     Block { microphone_energy: 1000, residual_energy: 1, is_double_talk: false },
