@@ -72,6 +72,9 @@ fn create(caller: SignedIn<Text>, request: Request, new: NewRun) -> Response {
   settings = Settings { filter_length, step_size, double_talk_threshold }
 
   database.write(request, caller, (state, tx) => {
+    // A run's job is saved in the same change as the run, so a crash can't part them.
+    claim if succeeds { Queue.add.calls.size == 1 }
+
     viewer = access.writer_for(tx)
     far_end = error.check_field("far_end", viewer.recording(state, new.far_end), unknown_name)
     microphone =

@@ -71,10 +71,11 @@ pub State is saved_state.Stored {
   fn rules(before: State, after: State, edit tx: Tx) {
     State { recordings, runs } = after  // A new table won't compile until it's listed here.
 
-    tx.guard_rule(
+    kept_own_recordings = tx.keeps_rule(
       "an engineer can change only their own recordings",
       changes_only_own(before.recordings, recordings, tx.user_id),
     )
+    proved require kept_own_recordings
 
     tx.guard_rule(
       "an engineer has at most 10,000 recordings",
@@ -82,10 +83,11 @@ pub State is saved_state.Stored {
       message: "You have too many recordings.",
     )
 
-    tx.guard_rule(
+    kept_own_runs = tx.keeps_rule(
       "an engineer can change only their own runs",
       changes_only_own(before.runs, runs, tx.user_id),
     )
+    proved require kept_own_runs
 
     tx.guard_rule(
       "an engineer has at most 10,000 runs",

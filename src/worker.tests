@@ -180,7 +180,9 @@ test "whatever fails, a run that was accepted is finished, once" {
     })
 
     if reply.end is :status(202) { _ = wait_for(ann, "/runs/{reply.text_at("id")}", "done") }
-    expect_residual(ann, start_run(keyed), far_end, microphone)
+    path = start_run(keyed)
+    expect_residual(ann, path, far_end, microphone)
+    expect ann.get("{path}/blocks.csv").body.lines().size == 2
     expect ann.get("/runs").int_at("runs.size") == 1
   })
 }
@@ -236,6 +238,8 @@ test "a run whose results don't fit the quota fails, and works once there's room
     expect wait_for(ann, second, "failed").text_at("failure") == "over_quota"
     expect ann.get("{second}/residual").status() == 409
     expect ann.get("{second}/blocks.csv").status() == 409
+    wait(2m)
+    expect file_names().size == 4  // The two recordings, and the first run's results.
 
     expect ann.delete(first).status() == 204
     expect_residual(ann, start_run(ann), far_end, microphone)
