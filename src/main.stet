@@ -13,6 +13,7 @@ import server/private_rows
 import server/saved_state
 import ./access
 import ./accounts
+import ./privacy
 import ./recordings
 import ./runs
 import ./state { database }

@@ -40,6 +40,34 @@ test "nobody else can tell that Ann has a recording and a run" {
   })
 }
 
+fn with_small_quota(scenario: fn()) {
+  scenarios.run(main, settings: ["QUOTA_BYTES=1000"], scenario)
+}
+
+// The test above can't make up a valid upload or run, so here Bo sends those, under Ann's name for
+// hers. The quota is so small that it would show if her files counted against him.
+test "nobody else's uploads, runs, pages or quota depend on Ann's" {
+  two_worlds.run(with_small_quota, worlds => {
+    (ann, bo) = (set_up_customer("ann").people[0], set_up_customer("bo").people[0])
+    file = file_of(List.filled(300, i16(1)))
+    _ = worlds.secretly(owner: ann, outsiders: [bo], () => {
+      expect upload(ann, "prototype", file).status() == 201
+      ann.post("/runs", run_body("prototype", "ann-mic"))
+    })
+
+    expect bo.post("/runs", run_body("prototype", "bo-mic")).status() == 400
+    expect upload(bo, "prototype", file).status() == 201
+    path = "/runs/{bo.post("/runs", run_body("prototype", "bo-mic")).text_at("id")}"
+    _ = wait_for(bo, path, "done")
+    worlds.also_get([
+      "/recordings?limit=1",
+      "/runs?limit=1",
+      "{path}/residual",
+      "{path}/blocks.csv",
+    ])
+  })
+}
+
 test "an old session needs the password to delete the account" {
   with_server(() => {
     ann = sign_up("ann")

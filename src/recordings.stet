@@ -7,7 +7,7 @@ import server/private_rows { Private }
 import server/rules
 import server/saved_state { Tx }
 import server/verbs { Verbs }
-import ./access
+import ./access { Viewer }
 import ./paging { PageQuery }
 import ./pcm
 import ./recording { Description, Recording }
@@ -69,16 +69,20 @@ fn save(edit state: State, tx: Tx, name: Str, header: pcm.Header, file: File) ->
 
   viewer = access.writer_for(tx)
   reply = view(uploaded.describe(name))
-  if viewer.recording(state, name) is some(existing) {
-    if existing.file.sha256 != file.sha256 {
-      fail error.conflict("You have another recording by that name.", code: "name_in_use")
-    }
-
-    return http.json_of(200, reply)
-  }
+  if is_repeat(state, viewer, name, file.sha256) { return http.json_of(200, reply) }
 
   state.recordings.insert(viewer.key(name), Private(tx.user_id, uploaded))
   http.json_of(201, reply)
+}
+
+// Whether the viewer already has this file by this name. Fails if they have another.
+pub fn is_repeat(state: State, viewer: Viewer, name: Str, sha256: Str) -> Bool {
+  existing = viewer.recording(state, name) else return false
+  if existing.file.sha256 != sha256 {
+    fail error.conflict("You have another recording by that name.", code: "name_in_use")
+  }
+
+  true
 }
 
 data RecordingPage { recordings: List<RecordingView>, next: Text? }
@@ -96,15 +100,19 @@ fn list(caller: SignedIn<Text>, request: Request, wanted: PageQuery) -> Recordin
   })
 }
 
+pub fn find(state: State, viewer: Viewer, name: Str) -> Recording {
+  error.found(viewer.recording(state, name))
+}
+
 fn download(caller: SignedIn<Text>, edit out: http.Stream, name: RecordingName, request: Request) {
-  found = error.found(access.viewer_for(caller).recording(database.state(), name))
+  found = find(database.state(), access.viewer_for(caller), name)
   attachments.send(request, database.upload_folder(), found.file, pcm.media_type, name, edit out)
 }
 
 fn delete(caller: SignedIn<Text>, request: Request, name: RecordingName) -> Response {
   database.write(request, caller, (state, tx) => {
     viewer = access.writer_for(tx)
-    _ = error.found(viewer.recording(state, name))
+    _ = find(state, viewer, name)
     state.recordings.remove(viewer.key(name))
     http.empty(204)
   })

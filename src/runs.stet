@@ -8,14 +8,14 @@ import server/jobs { Queue }
 import server/private_rows { Private }
 import server/sheets
 import server/verbs { Verbs }
-import ./access
+import ./access { Viewer }
 import ./canceller { FilterLength, Settings, StepSize, Threshold }
 import ./paging { PageQuery }
 import ./pcm
 import ./recordings { RecordingView }
 import ./report { Report, Summary }
 import ./run { Failure, Inputs, Results, Run }
-import ./state { database, RecordingName, RunKey, RunQueue }
+import ./state { database, RecordingName, RunKey, RunQueue, State }
 import ./stored_files
 
 pub fn add_routes(edit router: http.Router<Text>) {
@@ -76,20 +76,38 @@ fn create(caller: SignedIn<Text>, request: Request, new: NewRun) -> Response {
     claim if succeeds { Queue.add.calls.size == 1 }
 
     viewer = access.writer_for(tx)
-    far_end = error.check_field("far_end", viewer.recording(state, new.far_end), unknown_name)
-    microphone =
-      error.check_field("microphone", viewer.recording(state, new.microphone), unknown_name)
-    inputs = Inputs.of(far_end, microphone) else fail error.bad_request(
-      "The two recordings have different sample rates.",
-      code: "rate_mismatch",
-    )
-
+    inputs = find_inputs(state, viewer, new.far_end, new.microphone)
     id = tx.new_id()
     created = Run(new.far_end, new.microphone, inputs, settings, tx.now)
     state.runs.insert(viewer.key(id), Private(tx.user_id, created))
     RunQueue {}.add(edit tx, viewer.owner(), RunKey { owner: viewer.owner(), id })
     Accepted(view(id, created)).respond()
   })
+}
+
+pub fn find_inputs(
+  state: State,
+  viewer: Viewer,
+  far_end_name: Str,
+  microphone_name: Str,
+) -> Inputs {
+  // Two of the viewer's recordings are accepted if, and only if, their rates agree.
+  claim succeeds
+    == (viewer.recording(state, far_end_name) is some(far_end)
+      and viewer.recording(state, microphone_name) is some(microphone)
+      and far_end.header.sample_rate == microphone.header.sample_rate)
+  claim if succeeds {
+    viewer.recording(state, far_end_name) == result.far_end
+      and viewer.recording(state, microphone_name) == result.microphone
+  }
+
+  far_end = error.check_field("far_end", viewer.recording(state, far_end_name), unknown_name)
+  microphone =
+    error.check_field("microphone", viewer.recording(state, microphone_name), unknown_name)
+  Inputs.of(far_end, microphone) else fail error.bad_request(
+    "The two recordings have different sample rates.",
+    code: "rate_mismatch",
+  )
 }
 
 const unknown_name: Literal = "isn't one of your recordings"
@@ -108,11 +126,11 @@ fn list(caller: SignedIn<Text>, request: Request, wanted: PageQuery) -> RunPage 
   })
 }
 
-fn find(caller: SignedIn<Text>, id: Str) -> Run {
-  error.found(access.viewer_for(caller).run(database.state(), id))
-}
+pub fn find(state: State, viewer: Viewer, id: Str) -> Run { error.found(viewer.run(state, id)) }
 
-fn show(caller: SignedIn<Text>, id: Str) -> RunView { view(id, find(caller, id)) }
+fn show(caller: SignedIn<Text>, id: Str) -> RunView {
+  view(id, find(database.state(), access.viewer_for(caller), id))
+}
 
 fn results_of(found: Run) -> Results {
   :done(results) = found.progress else fail error.conflict("The run isn't done.", code: "not_done")
@@ -120,14 +138,14 @@ fn results_of(found: Run) -> Results {
 }
 
 fn download_residual(caller: SignedIn<Text>, edit out: http.Stream, id: Str, request: Request) {
-  found = find(caller, id)
+  found = find(database.state(), access.viewer_for(caller), id)
   file = results_of(found).residual.file
   name = "{found.microphone.name}-residual-{id}.ecb"
   attachments.send(request, database.upload_folder(), file, pcm.media_type, name, edit out)
 }
 
 fn download_report(caller: SignedIn<Text>, id: Str, request: Request) -> Response {
-  found = find(caller, id)
+  found = find(database.state(), access.viewer_for(caller), id)
   file = results_of(found).report
   contents = stored_files.read(file, 0, file.blob.size)
 
@@ -142,7 +160,7 @@ fn download_report(caller: SignedIn<Text>, id: Str, request: Request) -> Respons
 fn delete(caller: SignedIn<Text>, request: Request, id: Str) -> Response {
   database.write(request, caller, (state, tx) => {
     viewer = access.writer_for(tx)
-    _ = error.found(viewer.run(state, id))
+    _ = find(state, viewer, id)
     state.runs.remove(viewer.key(id))
     http.empty(204)
   })
