@@ -39,6 +39,23 @@ test "a residual that's too loud is clamped" {
   expect canceller.residual_of([30_000, -30_000], [-30_000, 30_000]) == [-32_768, 32_767]
 }
 
+// The claims say nothing of an error that isn't a number, so this tries hard to make one.
+test "the coefficients stay finite with the largest step and a microphone that's no echo" {
+  settings = Settings {
+    filter_length: each(1, 2, 64),
+    step_size: 2.0 - F64.epsilon(),
+    double_talk_threshold: F64.max_value(),
+  }
+
+  far_end = noise(20_000, each(1, 32_767))
+  microphone = List.filled_by(20_000, n => if n % 2 == 0 { i16(32_767) } else { -32_768 })
+  var canceller = Canceller(settings)
+  expect not canceller.process(far_end, microphone).blocks.any(block => block.is_double_talk)
+
+  // A step can lengthen w by at most μ·|d|·|x| / (x·x + L), which is no more than 32,768.
+  expect canceller.coefficients.all(weight => weight.abs() <= 20_000.0 * 32_768.0)
+}
+
 test "with a silent far end, the residual is the microphone" (microphone: List<i16>) {
   var canceller = Canceller(usual)
   expect canceller.residual_of(silence(microphone.size), microphone) == microphone
