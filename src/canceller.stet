@@ -71,20 +71,17 @@ pub fn Canceller.process(edit self, far_end: [i16], microphone: [i16]) -> Output
   var output = Output {}
   for index in 0..microphone.size.ceil_div(block_size) {
     invariant output.residual.size == min(256 * index, microphone.size)
-    invariant pass.has_output(output.residual, output.blocks)
     invariant @has_reached(pass, output.residual.size)
+
+    // The output so far is right, and `stretches_join` adds each block to it.
+    invariant pass.has_output(output.residual, output.blocks)
 
     from = index * block_size
     upto = min(from + block_size, microphone.size)
     prove pass.played(from, from) + far_end[from..upto] == pass.played(from, upto)
-    prove identical(
-      @pass_over(far_end[from..upto], microphone[from..upto]),
-      pass.stretch(from, upto),
-    )
     Processed { residual, is_double_talk } =
       @process_block(far_end[from..upto], microphone[from..upto])
     block = Block.measure(microphone[from..upto], residual, is_double_talk)
-    prove pass.stretch(from, upto).has_block(residual, 0, block)
     proof equations.stretches_join(pass, output.residual, output.blocks, residual, [block])
     output.blocks.push(block)
     output.residual.extend(residual)
@@ -189,11 +186,9 @@ fn subtract_echo_and_adapt(
   for at, heard in microphone {
     invariant energy == energy_of(window[at..at + length - 1]) and residual.size == at
     invariant identical(coefficients, pass.coefficients(at))
-    invariant pass.has_residual(residual)
 
     recent = inputs[at..at + length]
     energy += Int(window[at + length - 1]) * Int(window[at + length - 1])
-    prove energy == energy_of(window[at..at + length])
     prove identical(recent, window[at..at + length].map(sample => F64(sample)))
     error = F64(heard) - estimate_echo(coefficients, recent)
     prove identical(error, pass.error(at))
@@ -209,6 +204,7 @@ fn subtract_echo_and_adapt(
   residual
 }
 
+// `math.dot` is inline, so a proof needs this claim to tell that it's the equations' w·x.
 fn estimate_echo(coefficients: [F64], recent: [F64]) -> F64 {
   require recent.size == coefficients.size
   claim identical(result, math.dot(coefficients, recent))

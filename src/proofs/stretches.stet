@@ -7,10 +7,7 @@ proof fn stretch_keeps_flag(pass: Pass, from: Int, upto: Int, block: Int) {
 
   part = pass.stretch(from, upto)
   (a, b) = (256 * block, min(256 * block + 256, upto - from))
-  prove part.microphone[a..b] == pass.microphone[from + a..from + b]
   prove part.played(a, b) == pass.played(from + a, from + b)
-  unfold part.is_double_talk(block)
-  unfold pass.is_double_talk(from / 256 + block)
 }
 
 proof fn stretch_keeps_coefficients(pass: Pass, from: Int, upto: Int, n: Int) {
@@ -21,7 +18,6 @@ proof fn stretch_keeps_coefficients(pass: Pass, from: Int, upto: Int, n: Int) {
   if n > 0 {
     stretch_keeps_coefficients(pass, from, upto, n - 1)
     stretch_keeps_flag(pass, from, upto, (n - 1) / 256)
-    prove pass.stretch(from, upto).played(n - 1, n) == pass.played(from + n - 1, from + n)
   }
 }
 
@@ -30,7 +26,6 @@ proof fn stretch_keeps_error(pass: Pass, from: Int, upto: Int, n: Int) {
   claim identical(pass.stretch(from, upto).error(n), pass.error(from + n))
 
   stretch_keeps_coefficients(pass, from, upto, n)
-  prove pass.stretch(from, upto).played(n, n + 1) == pass.played(from + n, from + n + 1)
 }
 
 // A pass can be done a stretch at a time.
@@ -58,16 +53,6 @@ pub proof fn stretches_join(
   }
 
   prove every index, block in blocks + more_blocks { pass.has_block(joined, index, block) } by {
-    (a, b) = (256 * index, min(256 * index + 256, pass.microphone.size))
-    if index < blocks.size {
-      prove pass.has_block(residual, index, blocks[index])
-      prove joined[a..b] == residual[a..b]
-    } else {
-      stretch_keeps_flag(pass, from, upto, index - blocks.size)
-      prove pass.stretch(from, upto)
-        .has_block(more_residual, index - blocks.size, more_blocks[index - blocks.size])
-      prove joined[a..b] == more_residual[a - from..b - from]
-      prove pass.microphone[a..b] == pass.stretch(from, upto).microphone[a - from..b - from]
-    }
+    if index >= blocks.size { stretch_keeps_flag(pass, from, upto, index - blocks.size) }
   }
 }
