@@ -88,24 +88,45 @@ unflagged blocks together, or null if that's undefined.
 
 ## What's proved, and what's tested
 
+The proofs trust Stet's libraries, and say nothing of a call that panics or never ends. They stop at
+the files: they cover the bytes that we hand over to be stored, and take those that we read as given.
+
 Proved:
-- A stored recording's file is as long as the sample count stored with it says, and a run's two
-  inputs have the same sample rate. Those two checks refuse nothing else. Reading the header from
-  an upload is only tested.
-- The canceller makes a residual file of the same length as the microphone's, and a finished run's
-  residual has the microphone's rate and sample count. The length is checked again as it's saved.
-- The conversion to a sample rounds a value that's in range, and clamps one that isn't. That every
-  residual sample goes through it on its way to the file is only tested.
-- The step that processes a block leaves the coefficients alone if it flags that block. Which blocks
-  it flags, and that each flag reaches its row of the report, are only tested.
-- A measured block's ERLE is undefined exactly when all of its microphone samples are 0. Otherwise
-  it's a decimal, which can't be infinite: that's checked on every call.
-- A stored row can be read only for a signed-in caller who owns it, in a change made for its owner,
-  or by the background worker. This trusts sign-in.
+- **Uploads.** A recording's stored rate and count are those in its file's first twelve bytes, and
+  the file is as long as that count says. Those two checks refuse nothing else. Two of an engineer's
+  recordings can be a run's inputs if, and only if, their rates agree.
+- **The residual** that's saved for a run is made from that run's recordings and settings. Its file
+  begins with the microphone's rate and count, which are also what's stored beside it, and it has
+  that many samples. Each is the e of the equations above, rounded, or clamped if it's out of range.
+  src/equations.stet has those equations in 64-bit floats, and leaves w·x to `math.dot`. That e is
+  always a number, and never NaN, is only tested.
+- **Double-talk.** A block is flagged in the saved report exactly when the detector above says so,
+  and the coefficients are unchanged across each flagged block. A silent block is never flagged.
+  This holds for any filter and any length of recording, though a long one is worked in stretches.
+- **The report.** A block's energies are those of its microphone samples and its saved residual
+  samples. A report's CSV has a row for each block, in order, with that block's number, energies and
+  flag. Its ERLE is `undefined` exactly when all of the block's microphone samples are 0. A summary
+  counts the blocks and the flags that it's given, and has no ERLE exactly when every unflagged block
+  is silent.
+- **Accepted runs.** The change that saves a run also queues one job. That the job finishes the run
+  is only tested.
+- **Privacy.** A stored row can be read only for a signed-in caller who owns it, in a change made for
+  its owner, or by the worker, and no route or job changes a row except for its owner. Looking up a
+  recording or a run by name or id gives the same answer, or the same refusal, whatever other
+  engineers have stored (src/privacy.stet). This trusts sign-in, and each handler to use those
+  lookups. It doesn't cover the two lists, the quota or timing.
 
-Checked on every change: engineers change only their own rows, and stay within their limits.
+Checked at run time:
+- An ERLE is a finite decimal, on every call.
+- A residual's header and length are the microphone's, again as it's saved.
+- Engineers stay within their limits, and change only their own rows, at every change.
 
-Only tested: the filter's arithmetic and the detector, against a plain version of each; the ERLE
-figures and the CSV; that an upload or a run survives crashes, power failures and a full disk; and
-that no route shows one engineer's data to another. test/run.stet runs the largest recording through
-the built server, and checks that one engineer's backlog doesn't hold up another.
+Only tested:
+- That a file reads back as it was stored, and that each download sends the right one.
+- That the equations cancel an echo, and agree with the plain version in src/signals.tests.
+- The ERLE figures, the CSV's other three columns, and the JSON replies, such as a summary's null.
+- That an upload or a run survives crashes, power failures and a full disk, and that a run never has
+  half of its results.
+- That no route, including the lists and the quota, shows anything of one engineer's to another.
+- On the built server, by test/run.stet: the largest recording, and that one engineer's backlog
+  doesn't hold up another.
