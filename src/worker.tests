@@ -180,10 +180,24 @@ test "whatever fails, a run that was accepted is finished, once" {
     })
 
     if reply.end is :status(202) { _ = wait_for(ann, "/runs/{reply.text_at("id")}", "done") }
-    path = start_run(keyed)
-    expect_residual(ann, path, far_end, microphone)
-    expect ann.get("{path}/blocks.csv").body.lines().size == 2
+    expect_residual(ann, start_run(keyed), far_end, microphone)
     expect ann.get("/runs").int_at("runs.size") == 1
+  })
+}
+
+test "a run that's done has both of its results, whenever the server was stopped" {
+  set_time_limit(120s)
+  scenarios.run(main.main, () => {
+    ann = ann_with([100], [10])
+    keyed = ann.with_header("idempotency-key", "k")
+    simulate(only: [:crash, :power_loss], () => {
+      _ = keyed.post("/runs", run_body("far", "mic"))
+      wait(1s)
+    })
+
+    path = start_run(keyed)
+    expect_residual(ann, path, [100], [10])
+    expect ann.get("{path}/blocks.csv").body.lines()[1..] == ["0,0,1,0.000000,100,100,0.00,false"]
   })
 }
 
