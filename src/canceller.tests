@@ -56,6 +56,17 @@ test "the coefficients stay finite with the largest step and a microphone that's
   expect canceller.coefficients.all(weight => weight.abs() <= 20_000.0 * 32_768.0)
 }
 
+// A processor takes many times longer over a float that's this close to 0.
+fn is_subnormal(value: F64) -> Bool { 0.0 < value.abs() < F64.smallest_normal() }
+
+test "muting the microphone while the far end plays doesn't slow the filter down" {
+  far_end = noise(30_000, 10_000)
+  var canceller = Canceller(usual)
+  residual = canceller.residual_of(far_end, echo_of(far_end[..1000]) + silence(29_000))
+  expect residual[2000..] == silence(28_000)
+  expect not canceller.coefficients.any(is_subnormal)
+}
+
 test "with a silent far end, the residual is the microphone" (microphone: List<i16>) {
   var canceller = Canceller(usual)
   expect canceller.residual_of(silence(microphone.size), microphone) == microphone
