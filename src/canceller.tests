@@ -67,6 +67,35 @@ test "muting the microphone while the far end plays doesn't slow the filter down
   expect not canceller.coefficients.any(is_subnormal)
 }
 
+type FewTaps = Int where 1 <= it <= 4  // so that the filter settles within a passage
+type Peak = Int where 0 <= it <= 10_000
+type Heard = nothing | echo | talker | far_end_itself
+data Passage { far_end_peak: Peak, heard: Heard }
+type Passages = List<Passage> where it.size <= 4
+
+test "no recording or setting slows the filter down" (
+  taps: FewTaps,
+  step_size: StepSize,
+  passages: Passages,
+) {
+  var canceller = Canceller(Settings { ..never_frozen, filter_length: taps, step_size })
+  for passage in passages {
+    far_end = noise(16 * block_size, passage.far_end_peak)
+    microphone = match passage.heard {
+      :nothing => silence(far_end.size)
+      :echo => echo_of(far_end)
+      :talker => with_talker(echo_of(far_end), 0, far_end.size)
+      :far_end_itself => far_end
+    }
+
+    for from in 0..far_end.size by block_size {
+      upto = from + block_size
+      _ = canceller.process_block(far_end[from..upto], microphone[from..upto])
+      expect not canceller.coefficients.any(is_subnormal)
+    }
+  }
+}
+
 test "with a silent far end, the residual is the microphone" (microphone: List<i16>) {
   var canceller = Canceller(usual)
   expect canceller.residual_of(silence(microphone.size), microphone) == microphone
