@@ -74,7 +74,8 @@ have 2^26 samples, which is 23 minutes at 48 kHz.
 | `double_talk_threshold`, T | Above 0. 0.5 suits an echo that's at least 6 dB below the far end |
 
 With x the last L far-end samples and d the microphone's, the residual is e = d − w·x. The
-coefficients w start at 0, and after each sample gain μ·e·x / (x·x + L).
+coefficients w start at 0, and after each sample gain g·x, where g = μ·e / (x·x + L). A g that's
+within 10^-100 of 0 is skipped, since floats that get much smaller are slow.
 
 A block is 256 samples, and the last may be shorter. It's flagged as double-talk if the microphone's
 peak in it is over T times the far end's peak in it and the L − 1 samples before (Geigel's detector).
@@ -124,6 +125,7 @@ Checked at run time:
 Only tested:
 - That a file reads back as it was stored, and that each download sends the right one.
 - That the equations cancel an echo, and agree with the plain version in src/signals.tests.
+- That no recording or setting makes the coefficients small enough to slow a run down.
 - The ERLE figures, the CSV's other three columns, and the JSON replies, such as a summary's null.
 - That an upload or a run survives crashes, power failures and a full disk, and that a run never has
   half of its results.

@@ -161,6 +161,10 @@ fn subtract_echo(coefficients: [F64], window: [i16], microphone: [i16]) -> List<
   })
 }
 
+// A smaller update is skipped. It's far too small to hear, and while the microphone is muted such
+// updates would shrink the coefficients to subnormal floats, which are many times slower to use.
+const least_gain = 1e-100
+
 // Updates the coefficients after each sample.
 fn subtract_echo_and_adapt(
   edit coefficients: [F64],
@@ -192,7 +196,8 @@ fn subtract_echo_and_adapt(
     prove identical(recent, window[at..at + length].map(sample => F64(sample)))
     error = F64(heard) - estimate_echo(coefficients, recent)
     prove identical(error, pass.error(at))
-    add_scaled(edit coefficients, recent, settings.step_size * error / F64(energy + regularization))
+    gain = settings.step_size * error / F64(energy + regularization)
+    if gain.abs() >= least_gain { add_scaled(edit coefficients, recent, gain) }
     prove identical(
       coefficients,
       adapted(heard, pass.coefficients(at), window[at..at + length], settings.step_size),

@@ -55,7 +55,7 @@ pub spec fn error_of(heard: i16, coefficients: [F64], recent: [i16]) -> F64 {
   F64(heard) - math.dot(coefficients, recent.map(sample => F64(sample)))
 }
 
-// w + μ·e·x / (x·x + L)
+// w + g·x, where g = μ·e / (x·x + L), unless g is negligible.
 pub spec fn adapted(heard: i16, coefficients: [F64], recent: [i16], step_size: F64) -> [F64] {
   opaque
 
@@ -64,7 +64,8 @@ pub spec fn adapted(heard: i16, coefficients: [F64], recent: [i16], step_size: F
 
   error = error_of(heard, coefficients, recent)
   gain = step_size * error / F64(energy_of(recent) + recent.size)
-  range_list(0, recent.size).map(i => coefficients[i] + gain * F64(recent[i]))
+  stepped = range_list(0, recent.size).map(i => coefficients[i] + gain * F64(recent[i]))
+  if gain.abs() >= 1e-100 { stepped } else { coefficients }
 }
 
 // Whether `sample` is `value` rounded, or the nearest end of the 16-bit range if it's outside that.
