@@ -122,6 +122,17 @@ test "a downloaded residual is rounded, with halves away from zero" {
   })
 }
 
+test "an echo that's exactly at the threshold isn't double-talk, and is cancelled" {
+  scenarios.run(main.main, () => {
+    (far_end, echo) = (List.filled(512, i16(11_000)), List.filled(512, i16(7700)))
+    ann = ann_with(far_end, echo)
+    path = start_run(ann, Settings { ..usual, double_talk_threshold: 0.7 })
+    _ = wait_for(ann, path, "done")
+    expect flagged_blocks(ann, path) == ""
+    expect samples_of(ann.get("{path}/residual").bytes())[256..] == silence(256)
+  })
+}
+
 test "the residual is as long as the microphone, whatever the far end's length" {
   (far_count, microphone_count) = each((0, 0), (0, 300), (300, 0), (100, 513), (513, 100))
   scenarios.run(main.main, () => {
