@@ -173,6 +173,20 @@ expect has_near_end_talker([32_767], [-32_768], 1.0)
 expect has_near_end_talker([0], [1], F64.max_value())
 expect not has_near_end_talker([0], [0], 0.5)
 
+// This works in whole numbers, so it can't share a rounding with the detector.
+test "double-talk begins just over the threshold, as that was written" (played: i16) {
+  for thousandths in 1..=2000 {
+    written = "{thousandths / 1000}.{(thousandths % 1000).zero_pad(3)}"
+    threshold = written.to_float() else panic("that's a number")
+    loudest_echo = Int(played).abs() * thousandths / 1000
+    for heard in loudest_echo..=min(loudest_echo + 1, 32_768) {
+      var canceller = Canceller(Settings { ..usual, double_talk_threshold: threshold })
+      expect canceller.process_block([played], [i16(-heard)]).is_double_talk
+        == (heard > loudest_echo)
+    }
+  }
+}
+
 test "each block is reported, including a short last one" {
   far_end = noise(1100, 10_000)
   var microphone = with_talker(echo_of(far_end), 511, 600), canceller = Canceller(usual)
