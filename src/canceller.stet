@@ -125,7 +125,12 @@ fn Canceller.process_block(edit self, far_end: [i16], microphone: [i16]) -> Proc
 fn has_near_end_talker(window: [i16], microphone: [i16], threshold: Threshold) -> Bool {
   claim result == is_louder_than_echo(microphone, window, threshold)
 
-  F64(peak(microphone)) > threshold * F64(peak(window))
+  (heard, played) = (peak(microphone), peak(window))
+  if played == 0 { return heard > 0 }
+
+  // A ratio that ties with the threshold rounds to the same float. A product such as 0.7 * 11,000
+  // can fall just short.
+  F64(heard) / F64(played) > threshold
 }
 
 fn peak(samples: [i16]) -> Int {

@@ -43,7 +43,8 @@ pub spec fn energy_of(samples: [i16]) -> Int {
 
 // Geigel's detector.
 pub spec fn is_louder_than_echo(microphone: [i16], window: [i16], threshold: F64) -> Bool {
-  F64(loudest(microphone)) > threshold * F64(loudest(window))
+  if loudest(window) == 0 { return loudest(microphone) > 0 }
+  F64(loudest(microphone)) / F64(loudest(window)) > threshold
 }
 
 // e = d - w·x

@@ -36,12 +36,15 @@ pub fn plain_flags(settings: Settings, far_end: [i16], microphone: [i16]) -> Lis
   var flags = List<Bool>()
   for start in 0..microphone.size by 256 {
     end = min(start + 256, microphone.size)
-    var limit = 0.0
+    var played = 0.0
     for n in start - settings.filter_length + 1..end {
-      limit = max(limit, settings.double_talk_threshold * F64(sample_at(far_end, n)).abs())
+      played = max(played, F64(sample_at(far_end, n)).abs())
     }
 
-    flags.push(microphone[start..end].any(heard => F64(heard).abs() > limit))
+    // Over a silent far end, any sound's ratio is infinite.
+    flags.push(microphone[start..end].any(heard => {
+      heard != 0 and F64(heard).abs() / played > settings.double_talk_threshold
+    }))
   }
 
   flags
