@@ -10,8 +10,8 @@ download the residual, and a report of each block's echo return loss enhancement
 
 It listens on `HOST` (127.0.0.1) and `PORT` (8080), and keeps its data in the folder `DATA` (data).
 Each engineer may store `QUOTA_BYTES` (1 GiB) of recordings and results. Allow 1 GB of memory
-for four of the largest runs at once. The longest filter works at about three times real time at
-48 kHz.
+for four of the largest runs at once. At 48 kHz, a run with the longest filter can take about as
+long as its recording lasts.
 
 This makes two seconds of noise and its echo, with a tone for a near-end talker in the middle:
 
@@ -91,19 +91,21 @@ unflagged blocks together, or null if that's undefined.
 
 The proofs trust Stet's libraries, and say nothing of a call that panics or never ends. They stop at
 the files: they cover the bytes that we hand over to be stored, and take those that we read as given.
+They also start from the run as it's stored, and not from your request.
 
 Proved:
 - **Uploads.** A recording's stored rate and count are those in its file's first twelve bytes, and
   the file is as long as that count says. Those two checks refuse nothing else. Two of an engineer's
   recordings can be a run's inputs if, and only if, their rates agree.
-- **The residual** that's saved for a run is made from that run's recordings and settings. Its file
+- **The residual** that's made for a run comes from that run's recordings and settings. Its file
   begins with the microphone's rate and count, which are also what's stored beside it, and it has
   that many samples. Each is the e of the equations above, rounded, or clamped if it's out of range.
   src/equations.stet has those equations in 64-bit floats, and leaves w·x to `math.dot`. That e is
   always a number, and never NaN, is only tested.
-- **Double-talk.** A block is flagged in the saved report exactly when the detector above says so,
-  and the coefficients are unchanged across each flagged block. A silent block is never flagged.
-  This holds for any filter and any length of recording, though a long one is worked in stretches.
+- **Double-talk.** A block is flagged in the report exactly when the detector above says so, and the
+  coefficients are unchanged across each flagged block. A silent block is never flagged. This holds
+  for any filter and any length of recording. The proof compares floats, so that a peak of exactly
+  T times the far end's isn't flagged is only tested.
 - **The report.** A block's energies are those of its microphone samples and its saved residual
   samples. A report's CSV has a row for each block, in order, with that block's number, energies and
   flag. Its ERLE is `undefined` exactly when all of the block's microphone samples are 0. A summary
@@ -123,6 +125,9 @@ Checked at run time:
 - Engineers stay within their limits, and change only their own rows, at every change.
 
 Only tested:
+- That a good upload is accepted, and that a run has the recordings and settings that you asked for.
+- That a run's residual, report and summary are then attached to it, and that the summary is of that
+  report's blocks.
 - That a file reads back as it was stored, and that each download sends the right one.
 - That the equations cancel an echo, and agree with the plain version in src/signals.tests.
 - That no recording or setting makes the coefficients small enough to slow a run down.

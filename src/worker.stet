@@ -28,7 +28,7 @@ const stretch_size = 256 * canceller.block_size
 const max_tries = 10
 
 pub fn add_to(edit router: http.Router<Text>) {
-  // One engineer can't take every worker. The largest run needs about ten minutes of CPU time. A
+  // One engineer can't take every worker. The largest run needs 10 to 25 minutes of CPU time. A
   // try has no deadline, because a busy `cores.compute` turns away work that has one.
   options = jobs.Options {
     give_up: :not_ever,
@@ -45,7 +45,7 @@ pub fn add_to(edit router: http.Router<Text>) {
 
 // This can be repeated after a crash, so it does nothing unless the run is still pending.
 fn try_run(operator: Operator, job: jobs.Job<RunKey>) {
-  // What's saved for a run was made from that run's recordings and settings.
+  // What's passed to `save` was made from that run's recordings and settings.
   claim before cancel_echo(used_inputs, used_settings, _) {
     any access.Viewer.run(asker, _, id) returned some(found) {
       asker.key(id) == (job.value.owner, job.value.id)
