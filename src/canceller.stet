@@ -16,10 +16,15 @@ pub type StepSize = F64 where 0.0 < it < 2.0, "must be above 0 and below 2"
 // The loudest that an echo can be, as a multiple of the far end's peak.
 pub type Threshold = F64 where 0.0 < it <= F64.max_value(), "must be above 0"
 
+// A far end that's much quieter than this hardly moves the filter.
+pub type Regularization = Int where 1 <= it <= 32_767
+
+// A run that was stored before a setting was added is read with its default.
 pub data Settings {
   filter_length: FilterLength,
   step_size: StepSize,
   double_talk_threshold: Threshold,
+  regularization: Regularization = 1,
 }
 
 // Both lists go from the oldest far-end sample to the newest, so the last coefficient is the one
@@ -188,8 +193,8 @@ fn subtract_echo_and_adapt(
   length = coefficients.size
   inputs = window.map(sample => F64(sample))
 
-  // This keeps the step finite when the far end is silent. It's the energy of a signal of ±1.
-  regularization = length
+  // This keeps the step small when the far end is quiet. It's the energy of a signal of ±R.
+  regularization = length * settings.regularization * settings.regularization
 
   var energy = window[..length - 1].sum(sample => Int(sample) * Int(sample)), residual = List<i16>()
   for at, heard in microphone {
@@ -205,7 +210,7 @@ fn subtract_echo_and_adapt(
     if gain.abs() >= least_gain { add_scaled(edit coefficients, recent, gain) }
     prove identical(
       coefficients,
-      adapted(heard, pass.coefficients(at), window[at..at + length], settings.step_size),
+      adapted(heard, pass.coefficients(at), window[at..at + length], settings),
     )
     energy -= Int(window[at]) * Int(window[at])
     residual.push(to_sample(error))

@@ -31,6 +31,16 @@ test "it learns the room, and removes the echo" {
   }
 }
 
+test "regularization keeps room noise from wrecking the filter while the far end is quiet" {
+  (regularization, is_kept) = each((1, false), (300, true))
+  far_end = noise(1024, 10_000) + noise(1024, 2, seed: 3)
+  var microphone = echo_of(far_end)
+  var canceller = Canceller(Settings { ..never_frozen, regularization })
+  for n, hiss in noise(2048, 50, seed: 4) { microphone[n] += hiss }
+  _ = canceller.residual_of(far_end, microphone)
+  expect ((canceller.coefficients.reversed()[2] - 0.25).abs() < 0.02) == is_kept
+}
+
 test "a residual that's too loud is clamped" {
   // The filter learns to copy the far end, and then the microphone hears the opposite.
   loud = List.filled(256, i16(30_000))
@@ -76,9 +86,16 @@ type Passages = List<Passage> where it.size <= 4
 test "no recording or setting slows the filter down" (
   taps: FewTaps,
   step_size: StepSize,
+  regularization: Regularization,
   passages: Passages,
 ) {
-  var canceller = Canceller(Settings { ..never_frozen, filter_length: taps, step_size })
+  var canceller = Canceller(Settings {
+    ..never_frozen,
+    filter_length: taps,
+    step_size,
+    regularization: each(1, regularization),
+  })
+
   for passage in passages {
     far_end = noise(16 * block_size, passage.far_end_peak)
     microphone = match passage.heard {
@@ -107,12 +124,14 @@ test "it agrees with the plain canceller on any samples" (
   taps: Taps,
   step_size: StepSize,
   threshold: Threshold,
+  regularization: Regularization,
   pairs: List<(i16, i16)>,
 ) {
   settings = Settings {
     filter_length: taps,
     step_size,
     double_talk_threshold: each(threshold, 1e9),
+    regularization: each(1, regularization),
   }
 
   (far_end, microphone) = (pairs.map(pair => pair.0), pairs.map(pair => pair.1))

@@ -56,15 +56,16 @@ pub spec fn error_of(heard: i16, coefficients: [F64], recent: [i16]) -> F64 {
   F64(heard) - math.dot(coefficients, recent.map(sample => F64(sample)))
 }
 
-// w + g·x, where g = μ·e / (x·x + L), unless g is negligible.
-pub spec fn adapted(heard: i16, coefficients: [F64], recent: [i16], step_size: F64) -> [F64] {
+// w + g·x, where g = μ·e / (x·x + L·R²), unless g is negligible.
+pub spec fn adapted(heard: i16, coefficients: [F64], recent: [i16], settings: Settings) -> [F64] {
   opaque
 
   require recent.size == coefficients.size <= 32_768
   claim result.size == coefficients.size
 
   error = error_of(heard, coefficients, recent)
-  gain = step_size * error / F64(energy_of(recent) + recent.size)
+  regularization = recent.size * settings.regularization * settings.regularization
+  gain = settings.step_size * error / F64(energy_of(recent) + regularization)
   stepped = range_list(0, recent.size).map(i => coefficients[i] + gain * F64(recent[i]))
   if gain.abs() >= 1e-100 { stepped } else { coefficients }
 }
@@ -102,7 +103,7 @@ pub spec fn Pass.coefficients(self, n: Int) -> [F64] {
   if n == 0 { return @initial }
   before = @coefficients(n - 1)
   if @is_double_talk((n - 1) / 256) { return before }
-  adapted(@microphone[n - 1], before, @played(n - 1, n), @settings.step_size)
+  adapted(@microphone[n - 1], before, @played(n - 1, n), @settings)
 }
 
 // Sample n of the residual, before it's rounded and clamped.

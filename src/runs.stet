@@ -9,7 +9,7 @@ import server/private_rows { Private }
 import server/sheets
 import server/verbs { Verbs }
 import ./access { Viewer }
-import ./canceller { FilterLength, Settings, StepSize, Threshold }
+import ./canceller { FilterLength, Regularization, Settings, StepSize, Threshold }
 import ./paging { PageQuery }
 import ./pcm
 import ./recordings { RecordingView }
@@ -65,11 +65,16 @@ data NewRun is Json {
   filter_length: FilterLength,
   step_size: StepSize,
   double_talk_threshold: Threshold,
+  regularization: Regularization = 1,
 }
 
 fn create(caller: SignedIn<Text>, request: Request, new: NewRun) -> Response {
-  NewRun { filter_length, step_size, double_talk_threshold, .. } = new
-  settings = Settings { filter_length, step_size, double_talk_threshold }
+  settings = Settings {
+    filter_length: new.filter_length,
+    step_size: new.step_size,
+    double_talk_threshold: new.double_talk_threshold,
+    regularization: new.regularization,
+  }
 
   database.write(request, caller, (state, tx) => {
     // A run's job is saved in the same change as the run, so a crash can't part them.

@@ -14,7 +14,7 @@ test "a run shows what it was asked to do, until it's deleted" {
     shown = ann.get(path)
     expect shown.text_at("far_end.name") == "far" and shown.int_at("microphone.sample_count") == 2
     expect shown.json_at("settings")
-      == `{"filter_length":8,"step_size":0.5,"double_talk_threshold":0.5}`
+      == `{"filter_length":8,"step_size":0.5,"double_talk_threshold":0.5,"regularization":1}`
 
     expect ann.delete(path).status() == 204
     expect ann.get(path).status() == 404 and ann.delete(path).status() == 404
@@ -46,6 +46,9 @@ test "a setting that's out of range, or an unknown recording, is refused by name
       ("step_size", run_body("far", "mic", step_size: "2")),
       ("double_talk_threshold", run_body("far", "mic", threshold: "0")),
       ("double_talk_threshold", run_body("far", "mic", threshold: "1e999")),
+      ("regularization", run_body("far", "mic", optional: `"regularization": 0`)),
+      ("regularization", run_body("far", "mic", optional: `"regularization": 32768`)),
+      ("regularization", run_body("far", "mic", optional: `"regularization": null`)),
     ]
 
     for (field, body) in refused {
@@ -53,6 +56,7 @@ test "a setting that's out of range, or an unknown recording, is refused by name
       expect reply.status() == 400 and reply.text_at("field") == field
     }
 
+    expect ann.get("/runs").int_at("runs.size") == 0
     expect sign_up("bo").post("/runs", run_body("far", "mic")).status() == 400
   })
 }

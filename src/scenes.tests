@@ -28,17 +28,20 @@ pub fn upload(client: TestClient, name: Str, bytes: [u8]) -> Reply {
   client.call_with_bytes("PUT", "/recordings/{name}", bytes)
 }
 
-// The settings are JSON, so that a test can send what no number of ours can hold.
+// The settings are JSON, so that a test can send what no number of ours can hold. `optional`
+// is more of the body's members.
 pub fn run_body(
   far_end: Str,
   microphone: Str,
   filter_length: Str = "8",
   step_size: Str = "0.5",
   threshold: Str = "0.5",
+  optional: Str = "",
 ) -> Text {
+  more = if optional.is_empty() { "" } else { ", {optional}" }
   """
     \{"far_end": "{far_end}", "microphone": "{microphone}", "filter_length": {filter_length},
-    "step_size": {step_size}, "double_talk_threshold": {threshold}}
+    "step_size": {step_size}, "double_talk_threshold": {threshold}{more}}
     """
 }
 
@@ -53,10 +56,23 @@ pub fn ann_with(far_end: [i16], microphone: [i16]) -> TestClient {
 // What `run_body` asks for by default.
 pub const usual = Settings { filter_length: 8, step_size: 0.5, double_talk_threshold: 0.5 }
 
-// Starts a run over "far" and "mic", and returns its path.
+// Starts a run over "far" and "mic", and returns its path. It leaves out each optional setting
+// that's as in `usual`.
 pub fn start_run(client: TestClient, settings: Settings = usual) -> Text {
-  Settings { filter_length, step_size, double_talk_threshold } = settings
-  body = run_body("far", "mic", "{filter_length}", "{step_size}", "{double_talk_threshold}")
+  var optional = List<Text>()
+  if settings.regularization != 1 {
+    optional.push("\"regularization\": {settings.regularization}")
+  }
+
+  Settings { filter_length, step_size, double_talk_threshold, .. } = settings
+  body = run_body(
+    "far",
+    "mic",
+    "{filter_length}",
+    "{step_size}",
+    "{double_talk_threshold}",
+    optional.join(", "),
+  )
   reply = client.post("/runs", body)
   expect reply.status() == 202
   "/runs/{reply.text_at("id")}"

@@ -57,7 +57,7 @@ pub fn plain_residual(settings: Settings, far_end: [i16], microphone: [i16]) -> 
   var weights = List.filled(taps, 0.0), residual = List<F64>()
   for n, heard in microphone {
     inputs = List.filled_by(taps, k => F64(sample_at(far_end, n - k)))
-    var estimate = 0.0, energy = F64(taps)
+    var estimate = 0.0, energy = F64(taps * settings.regularization.pow(2))
     for k in 0..taps {
       estimate += weights[k] * inputs[k]
       energy += inputs[k] * inputs[k]

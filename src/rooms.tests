@@ -1,0 +1,34 @@
+// Scenes for the settings that suit real rooms, with results that were worked out by hand.
+import server/scenarios { TestClient }
+import ./canceller { Settings }
+import ./main
+import ./scenes { ann_with, samples_of, start_run, wait_for }
+
+with scenarios
+
+const one_tap = Settings { filter_length: 1, step_size: 1.0, double_talk_threshold: 0.5 }
+
+// Returns the run's path once it's done.
+fn finish_run(client: TestClient, settings: Settings) -> Text {
+  path = start_run(client, settings)
+  _ = wait_for(client, path, "done")
+  path
+}
+
+fn residual_of(client: TestClient, path: Str) -> List<i16> {
+  samples_of(client.get("{path}/residual").bytes())
+}
+
+test "regularization makes the steps smaller" {
+  scenarios.run(main.main, () => {
+    ann = ann_with([100, 100, 100], [80, 80, 80])
+    settings = Settings { ..one_tap, double_talk_threshold: 1.0 }
+
+    regularized = finish_run(ann, Settings { ..settings, regularization: 100 })
+    expect ann.get(regularized).int_at("settings.regularization") == 100
+    expect residual_of(ann, regularized) == [80, 40, 20]
+
+    plain = finish_run(ann, settings)
+    expect residual_of(ann, plain) == [80, 0, 0]
+  })
+}
