@@ -1,7 +1,7 @@
 // The echo canceller: a normalized least-mean-squares filter that works a block at a time.
 import math
 import ./equations {
-  Pass, adapted, energy_of, error_of, is_louder_than_echo, is_rounded_and_clamped, loudest,
+  Pass, adapted, energy_of, error_of, is_rounded_and_clamped, is_talker_heard, loudest,
 }
 import ./report { Block }
 
@@ -19,12 +19,16 @@ pub type Threshold = F64 where 0.0 < it <= F64.max_value(), "must be above 0"
 // A far end that's much quieter than this hardly moves the filter.
 pub type Regularization = Int where 1 <= it <= 32_767
 
+// A microphone whose peak is no higher than this has no talker.
+pub type NoiseFloor = Int where 0 <= it <= 32_767
+
 // A run that was stored before a setting was added is read with its default.
 pub data Settings {
   filter_length: FilterLength,
   step_size: StepSize,
   double_talk_threshold: Threshold,
   regularization: Regularization = 1,
+  noise_floor: NoiseFloor = 0,
 }
 
 // Both lists go from the oldest far-end sample to the newest, so the last coefficient is the one
@@ -110,7 +114,7 @@ fn Canceller.process_block(edit self, far_end: [i16], microphone: [i16]) -> Proc
 
   // Every far-end sample whose echo the filter can find in this block.
   window = @history + far_end
-  is_double_talk = has_near_end_talker(window, microphone, @settings.double_talk_threshold)
+  is_double_talk = has_near_end_talker(window, microphone, @settings)
   prove is_double_talk == pass.is_double_talk(0)
   prove if is_double_talk {
     every n in 0..=microphone.size { identical(pass.coefficients(n), @coefficients) }
@@ -126,16 +130,18 @@ fn Canceller.process_block(edit self, far_end: [i16], microphone: [i16]) -> Proc
   Processed { residual, is_double_talk }
 }
 
-// Geigel's detector: someone is talking if the microphone is louder than an echo could be.
-fn has_near_end_talker(window: [i16], microphone: [i16], threshold: Threshold) -> Bool {
-  claim result == is_louder_than_echo(microphone, window, threshold)
+// Geigel's detector: someone is talking if the microphone is louder than an echo could be, and
+// than the room's noise.
+fn has_near_end_talker(window: [i16], microphone: [i16], settings: Settings) -> Bool {
+  claim result == is_talker_heard(microphone, window, settings)
 
   (heard, played) = (peak(microphone), peak(window))
-  if played == 0 { return heard > 0 }
+  if heard <= settings.noise_floor { return false }
+  if played == 0 { return true }
 
   // A ratio that ties with the threshold rounds to the same float. A product such as 0.7 * 11,000
   // can fall just short.
-  F64(heard) / F64(played) > threshold
+  F64(heard) / F64(played) > settings.double_talk_threshold
 }
 
 fn peak(samples: [i16]) -> Int {

@@ -125,12 +125,14 @@ test "it agrees with the plain canceller on any samples" (
   step_size: StepSize,
   threshold: Threshold,
   regularization: Regularization,
+  noise_floor: NoiseFloor,
   pairs: List<(i16, i16)>,
 ) {
   settings = Settings {
     filter_length: taps,
     step_size,
     double_talk_threshold: each(threshold, 1e9),
+    noise_floor: each(0, noise_floor),
     regularization: each(1, regularization),
   }
 
@@ -186,11 +188,21 @@ test "an echo isn't a talker for as long as the filter reaches back" {
   }
 }
 
-expect not has_near_end_talker([-1000], [500], 0.5)  // A tie is echo.
-expect has_near_end_talker([1000], [-501], 0.5)
-expect has_near_end_talker([32_767], [-32_768], 1.0)
-expect has_near_end_talker([0], [1], F64.max_value())
-expect not has_near_end_talker([0], [0], 0.5)
+fn detects(played: i16, heard: i16, threshold: Threshold, noise_floor: NoiseFloor = 0) -> Bool {
+  settings = Settings { ..usual, double_talk_threshold: threshold, noise_floor }
+  has_near_end_talker([played], [heard], settings)
+}
+
+expect not detects(-1000, 500, 0.5)  // A tie is echo.
+expect detects(1000, -501, 0.5)
+expect detects(32_767, -32_768, 1.0)
+expect detects(0, 1, F64.max_value())
+expect not detects(0, 0, 0.5)
+
+expect not detects(100, -60, 0.5, noise_floor: 60)  // A tie is noise.
+expect detects(100, -61, 0.5, noise_floor: 60)
+expect not detects(1000, 61, 0.5, noise_floor: 60)
+expect detects(0, -32_768, 0.5, noise_floor: 32_767)
 
 // This works in whole numbers, so it can't share a rounding with the detector.
 test "double-talk begins just over the threshold, as that was written" (played: i16) {

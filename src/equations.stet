@@ -42,9 +42,14 @@ pub spec fn energy_of(samples: [i16]) -> Int {
 }
 
 // Geigel's detector.
-pub spec fn is_louder_than_echo(microphone: [i16], window: [i16], threshold: F64) -> Bool {
+spec fn is_louder_than_echo(microphone: [i16], window: [i16], threshold: F64) -> Bool {
   if loudest(window) == 0 { return loudest(microphone) > 0 }
   F64(loudest(microphone)) / F64(loudest(window)) > threshold
+}
+
+pub spec fn is_talker_heard(microphone: [i16], window: [i16], settings: Settings) -> Bool {
+  is_louder_than_echo(microphone, window, settings.double_talk_threshold)
+    and loudest(microphone) > settings.noise_floor
 }
 
 // e = d - w·x
@@ -92,7 +97,7 @@ pub spec fn Pass.is_double_talk(self, block: Int) -> Bool {
   require 0 <= 256 * block < @microphone.size
 
   (from, upto) = (256 * block, min(256 * block + 256, @microphone.size))
-  is_louder_than_echo(@microphone[from..upto], @played(from, upto), @settings.double_talk_threshold)
+  is_talker_heard(@microphone[from..upto], @played(from, upto), @settings)
 }
 
 // The coefficients as sample n arrives.

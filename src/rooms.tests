@@ -2,11 +2,14 @@
 import server/scenarios { TestClient }
 import ./canceller { Settings }
 import ./main
-import ./scenes { ann_with, samples_of, start_run, wait_for }
+import ./scenes { ann_with, blocks_where, samples_of, start_run, wait_for }
 
 with scenarios
 
 const one_tap = Settings { filter_length: 1, step_size: 1.0, double_talk_threshold: 0.5 }
+
+// A block at each of these levels.
+fn blocks_of(levels: [i16]) -> List<i16> { levels.flat_map(level => List.filled(256, level)) }
 
 // Returns the run's path once it's done.
 fn finish_run(client: TestClient, settings: Settings) -> Text {
@@ -17,6 +20,10 @@ fn finish_run(client: TestClient, settings: Settings) -> Text {
 
 fn residual_of(client: TestClient, path: Str) -> List<i16> {
   samples_of(client.get("{path}/residual").bytes())
+}
+
+fn flagged_blocks(client: TestClient, path: Str) -> List<Int> {
+  blocks_where(client, path, "double_talk", "true")
 }
 
 test "regularization makes the steps smaller" {
@@ -30,5 +37,19 @@ test "regularization makes the steps smaller" {
 
     plain = finish_run(ann, settings)
     expect residual_of(ann, plain) == [80, 0, 0]
+  })
+}
+
+test "hiss up to the noise floor isn't a talker, and isn't silence" {
+  scenarios.run(main.main, () => {
+    ann = ann_with(blocks_of([0, 0, 0]), blocks_of([60, -61, 0]))
+
+    floored = finish_run(ann, Settings { ..one_tap, noise_floor: 60 })
+    expect flagged_blocks(ann, floored) == [1]
+    expect blocks_where(ann, floored, "erle_db", "0.00") == [0, 1]
+    expect blocks_where(ann, floored, "erle_db", "undefined") == [2]
+
+    plain = finish_run(ann, one_tap)
+    expect flagged_blocks(ann, plain) == [0, 1]
   })
 }

@@ -9,7 +9,7 @@ import server/private_rows { Private }
 import server/sheets
 import server/verbs { Verbs }
 import ./access { Viewer }
-import ./canceller { FilterLength, Regularization, Settings, StepSize, Threshold }
+import ./canceller { FilterLength, NoiseFloor, Regularization, Settings, StepSize, Threshold }
 import ./paging { PageQuery }
 import ./pcm
 import ./recordings { RecordingView }
@@ -66,6 +66,7 @@ data NewRun is Json {
   step_size: StepSize,
   double_talk_threshold: Threshold,
   regularization: Regularization = 1,
+  noise_floor: NoiseFloor = 0,
 }
 
 fn create(caller: SignedIn<Text>, request: Request, new: NewRun) -> Response {
@@ -74,6 +75,7 @@ fn create(caller: SignedIn<Text>, request: Request, new: NewRun) -> Response {
     step_size: new.step_size,
     double_talk_threshold: new.double_talk_threshold,
     regularization: new.regularization,
+    noise_floor: new.noise_floor,
   }
 
   database.write(request, caller, (state, tx) => {

@@ -14,7 +14,7 @@ test "a run shows what it was asked to do, until it's deleted" {
     shown = ann.get(path)
     expect shown.text_at("far_end.name") == "far" and shown.int_at("microphone.sample_count") == 2
     expect shown.json_at("settings")
-      == `{"filter_length":8,"step_size":0.5,"double_talk_threshold":0.5,"regularization":1}`
+      == `{"filter_length":8,"step_size":0.5,"double_talk_threshold":0.5,"regularization":1,"noise_floor":0}`
 
     expect ann.delete(path).status() == 204
     expect ann.get(path).status() == 404 and ann.delete(path).status() == 404
@@ -49,6 +49,8 @@ test "a setting that's out of range, or an unknown recording, is refused by name
       ("regularization", run_body("far", "mic", optional: `"regularization": 0`)),
       ("regularization", run_body("far", "mic", optional: `"regularization": 32768`)),
       ("regularization", run_body("far", "mic", optional: `"regularization": null`)),
+      ("noise_floor", run_body("far", "mic", optional: `"noise_floor": -1`)),
+      ("noise_floor", run_body("far", "mic", optional: `"noise_floor": 32768`)),
     ]
 
     for (field, body) in refused {

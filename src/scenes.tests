@@ -56,12 +56,17 @@ pub fn ann_with(far_end: [i16], microphone: [i16]) -> TestClient {
 // What `run_body` asks for by default.
 pub const usual = Settings { filter_length: 8, step_size: 0.5, double_talk_threshold: 0.5 }
 
+// Each one's name, its value and its default.
+fn optional_settings(settings: Settings) -> List<(Text, Int, Int)> {
+  [("regularization", settings.regularization, 1), ("noise_floor", settings.noise_floor, 0)]
+}
+
 // Starts a run over "far" and "mic", and returns its path. It leaves out each optional setting
-// that's as in `usual`.
+// that has its default.
 pub fn start_run(client: TestClient, settings: Settings = usual) -> Text {
   var optional = List<Text>()
-  if settings.regularization != 1 {
-    optional.push("\"regularization\": {settings.regularization}")
+  for (name, value, default_value) in optional_settings(settings) {
+    if value != default_value { optional.push("\"{name}\": {value}") }
   }
 
   Settings { filter_length, step_size, double_talk_threshold, .. } = settings
@@ -81,4 +86,11 @@ pub fn start_run(client: TestClient, settings: Settings = usual) -> Text {
 pub fn wait_for(client: TestClient, path: Str, status: Str) -> Reply {
   expect becomes_true(30m, () => client.get(path).text_at("status") == status)
   client.get(path)
+}
+
+// The numbers of the blocks whose row in a run's report has `cell` in this column.
+pub fn blocks_where(client: TestClient, path: Str, column: Str, cell: Str) -> List<Int> {
+  rows = client.get("{path}/blocks.csv").body.lines().map(line => line.split(',').list())
+  at = rows[0].find(column) else panic("the report has that column")
+  rows[1..].filter(row => row[at] == cell).map(row => row[0].to_int() else panic("that's a number"))
 }

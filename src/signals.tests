@@ -42,9 +42,12 @@ pub fn plain_flags(settings: Settings, far_end: [i16], microphone: [i16]) -> Lis
     }
 
     // Over a silent far end, any sound's ratio is infinite.
-    flags.push(microphone[start..end].any(heard => {
+    block = microphone[start..end]
+    is_over_echo = block.any(heard => {
       heard != 0 and F64(heard).abs() / played > settings.double_talk_threshold
-    }))
+    })
+
+    flags.push(is_over_echo and block.any(heard => Int(heard).abs() > settings.noise_floor))
   }
 
   flags

@@ -26,7 +26,7 @@ fn with_old_data(scene: fn(TestClient)) {
 fn expect_old_results(client: TestClient, path: Str) {
   shown = wait_for(client, path, "done")
   expect shown.json_at("settings")
-    == `{"filter_length":8,"step_size":0.5,"double_talk_threshold":0.5,"regularization":1}`
+    == `{"filter_length":8,"step_size":0.5,"double_talk_threshold":0.5,"regularization":1,"noise_floor":0}`
   expect shown.int_at("summary.blocks") == 3 and shown.int_at("summary.double_talk_blocks") == 1
   expect shown.json_at("summary.erle_db") == "18.47"
 

@@ -4,7 +4,8 @@ import tasks
 import server/scenarios { TestClient, remove_file, set_disk_fault, stored_rows, wait }
 import ./main
 import ./scenes {
-  ann_with, file_of, run_body, samples_of, sign_up, start_run, upload, usual, wait_for,
+  ann_with, blocks_where, file_of, run_body, samples_of, sign_up, start_run, upload, usual,
+  wait_for,
 }
 import ./signals {
   echo_of, is_rounding_of, late_echo_of, noise, plain_residual, silence, with_talker,
@@ -27,8 +28,7 @@ fn expect_residual(
 
 // The numbers of the blocks that a run's report flags as double-talk.
 fn flagged_blocks(client: TestClient, path: Str) -> Text {
-  rows = client.get("{path}/blocks.csv").body.lines()
-  rows.filter(row => row.ends_with(",true")).map(row => row.cut(',').0).join(" ")
+  blocks_where(client, path, "double_talk", "true").map(block => "{block}").join(" ")
 }
 
 // The library's own names in this folder begin with a dash.
