@@ -22,6 +22,9 @@ pub type Regularization = Int where 1 <= it <= 32_767
 // A microphone whose peak is no higher than this has no talker.
 pub type NoiseFloor = Int where 0 <= it <= 32_767
 
+// How many blocks stay frozen after one in which a talker is detected.
+pub type Hangover = Int where 0 <= it <= 10_000
+
 // A run that was stored before a setting was added is read with its default.
 pub data Settings {
   filter_length: FilterLength,
@@ -29,11 +32,17 @@ pub data Settings {
   double_talk_threshold: Threshold,
   regularization: Regularization = 1,
   noise_floor: NoiseFloor = 0,
+  hangover_blocks: Hangover = 0,
 }
 
 // Both lists go from the oldest far-end sample to the newest, so the last coefficient is the one
 // for an echo with no delay.
-pub type Canceller { settings: Settings, pub readonly coefficients: List<F64>, history: List<i16> }
+pub type Canceller {
+  settings: Settings,
+  pub readonly coefficients: List<F64>,
+  history: List<i16>,
+  hangover_left: Hangover = 0,
+}
   claim @coefficients.size == @settings.filter_length
   claim @history.size == @settings.filter_length - 1
 
@@ -51,7 +60,13 @@ pub fn Canceller.new(settings: Settings) -> Canceller {
 pub spec fn Canceller.pass_over(self, far_end: [i16], microphone: [i16]) -> Pass {
   require far_end.size == microphone.size
 
-  Pass { settings: @settings, initial: @coefficients, window: @history + far_end, microphone }
+  Pass {
+    settings: @settings,
+    initial: @coefficients,
+    initial_hangover: @hangover_left,
+    window: @history + far_end,
+    microphone,
+  }
 }
 
 // Whether this is the canceller of `pass`, as sample n arrives.
@@ -60,6 +75,7 @@ pub spec fn Canceller.has_reached(self, pass: Pass, n: Int) -> Bool {
     and identical(@settings, pass.settings)
     and identical(@coefficients, pass.coefficients(n))
     and @history == pass.played(n, n)
+    and @hangover_left == pass.hangover_left((n + 255) / 256)
 }
 
 pub data Output { residual: List<i16> = [], blocks: List<Block> = [] }
@@ -88,9 +104,9 @@ pub fn Canceller.process(edit self, far_end: [i16], microphone: [i16]) -> Output
     from = index * block_size
     upto = min(from + block_size, microphone.size)
     prove pass.played(from, from) + far_end[from..upto] == pass.played(from, upto)
-    Processed { residual, is_double_talk } =
+    Processed { residual, is_double_talk, is_held } =
       @process_block(far_end[from..upto], microphone[from..upto])
-    block = Block.measure(microphone[from..upto], residual, is_double_talk)
+    block = Block.measure(microphone[from..upto], residual, is_double_talk, is_held)
     proof equations.stretches_join(pass, output.residual, output.blocks, residual, [block])
     output.blocks.push(block)
     output.residual.extend(residual)
@@ -99,7 +115,7 @@ pub fn Canceller.process(edit self, far_end: [i16], microphone: [i16]) -> Output
   output
 }
 
-data Processed { residual: List<i16>, is_double_talk: Bool }
+data Processed { residual: List<i16>, is_double_talk: Bool, is_held: Bool }
 
 // The detector sees all of a block before the filter does, so a talker who begins in the middle of
 // one freezes the whole of it.
@@ -109,12 +125,15 @@ fn Canceller.process_block(edit self, far_end: [i16], microphone: [i16]) -> Proc
   claim result.residual.size == microphone.size
   claim if result.is_double_talk { identical(@coefficients, old @coefficients) }
   claim result.is_double_talk == pass.is_double_talk(0)
+  claim result.is_held == pass.is_held(0)
   claim pass.has_residual(result.residual)
   claim @has_reached(pass, microphone.size)
 
   // Every far-end sample whose echo the filter can find in this block.
   window = @history + far_end
-  is_double_talk = has_near_end_talker(window, microphone, @settings)
+  has_talker = has_near_end_talker(window, microphone, @settings)
+  is_held = not has_talker and @hangover_left > 0
+  is_double_talk = has_talker or is_held
   prove is_double_talk == pass.is_double_talk(0)
   prove if is_double_talk {
     every n in 0..=microphone.size { identical(pass.coefficients(n), @coefficients) }
@@ -127,7 +146,9 @@ fn Canceller.process_block(edit self, far_end: [i16], microphone: [i16]) -> Proc
   }
 
   @history = copy window[far_end.size..]
-  Processed { residual, is_double_talk }
+  if has_talker { @hangover_left = @settings.hangover_blocks }
+  if is_held { @hangover_left -= 1 }
+  Processed { residual, is_double_talk, is_held }
 }
 
 // Geigel's detector: someone is talking if the microphone is louder than an echo could be, and
@@ -190,7 +211,7 @@ fn subtract_echo_and_adapt(
 ) -> List<i16> {
   require coefficients.size == settings.filter_length, 1 <= microphone.size <= block_size
   require window.size == coefficients.size - 1 + microphone.size
-  spec pass = Pass { settings, initial: old coefficients, window, microphone }
+  spec pass = Pass { settings, initial: old coefficients, initial_hangover: 0, window, microphone }
   proved require not pass.is_double_talk(0)
   claim result.size == microphone.size
   claim pass.has_residual(result)

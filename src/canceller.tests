@@ -1,5 +1,6 @@
 import ./signals {
-  echo_of, is_rounding_of, noise, plain_flags, plain_residual, silence, with_talker,
+  echo_of, is_rounding_of, noise, plain_detections, plain_flags, plain_residual, silence,
+  with_talker,
 }
 
 const usual = Settings { filter_length: 8, step_size: 0.5, double_talk_threshold: 0.5 }
@@ -83,6 +84,15 @@ type Heard = nothing | echo | talker | far_end_itself
 data Passage { far_end_peak: Peak, heard: Heard }
 type Passages = List<Passage> where it.size <= 4
 
+fn Heard.samples(self, far_end: [i16]) -> List<i16> {
+  match self {
+    :nothing => silence(far_end.size)
+    :echo => echo_of(far_end)
+    :talker => with_talker(echo_of(far_end), 0, far_end.size)
+    :far_end_itself => far_end
+  }
+}
+
 test "no recording or setting slows the filter down" (
   taps: FewTaps,
   step_size: StepSize,
@@ -98,13 +108,7 @@ test "no recording or setting slows the filter down" (
 
   for passage in passages {
     far_end = noise(16 * block_size, passage.far_end_peak)
-    microphone = match passage.heard {
-      :nothing => silence(far_end.size)
-      :echo => echo_of(far_end)
-      :talker => with_talker(echo_of(far_end), 0, far_end.size)
-      :far_end_itself => far_end
-    }
-
+    microphone = passage.heard.samples(far_end)
     for from in 0..far_end.size by block_size {
       upto = from + block_size
       _ = canceller.process_block(far_end[from..upto], microphone[from..upto])
@@ -176,6 +180,36 @@ test "a talker freezes the filter for the whole block, and comes through with no
   expect not after.is_double_talk and canceller.coefficients != learned
 }
 
+type FewBlocks = Int where 0 <= it <= 4
+type Sounds = List<Heard> where it.size <= 12
+
+test "the blocks after a talker are held, and leave the filter as it was" (
+  hangover_blocks: FewBlocks,
+  sounds: Sounds,
+) {
+  settings = Settings { ..usual, hangover_blocks }
+  far_end = noise(sounds.size * block_size, 10_000)
+  var microphone = List<i16>(), blocks = List<Processed>(), canceller = Canceller(settings)
+  for index, sound in sounds {
+    played = far_end[index * block_size..(index + 1) * block_size]
+    heard = sound.samples(played)
+    before = copy canceller.coefficients
+    block = canceller.process_block(played, heard)
+    if block.is_double_talk { expect canceller.coefficients == before }
+    microphone.extend(heard)
+    blocks.push(block)
+  }
+
+  flags = plain_flags(settings, far_end, microphone)
+  for index, is_detected in plain_detections(settings, far_end, microphone) {
+    expect blocks[index].is_double_talk == flags[index]
+    expect blocks[index].is_held == (flags[index] and not is_detected)
+  }
+
+  residual = blocks.flat_map(block => block.residual)
+  expect is_rounding_of(residual, plain_residual(settings, far_end, microphone))
+}
+
 test "an echo isn't a talker for as long as the filter reaches back" {
   // The far end clicks 7 samples before the second block, and its echo is that block's first
   // sample.
@@ -232,7 +266,8 @@ test "each block is reported, including a short last one" {
 test "it doesn't matter at which block a recording is split" {
   far_end = noise(1100, 10_000)
   microphone = with_talker(echo_of(far_end), 600, 700)
-  var at_once = Canceller(usual), in_parts = Canceller(usual)
+  settings = Settings { ..usual, hangover_blocks: each(0, 1) }
+  var at_once = Canceller(settings), in_parts = Canceller(settings)
   whole = at_once.process(far_end, microphone)
 
   at = each(0..=4) * block_size

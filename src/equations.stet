@@ -6,11 +6,13 @@ import math
 import ./canceller { Settings }
 import ./report { Block }
 
-// The canceller's work on some samples, starting from the coefficients `initial`. `window` is the
-// far end, from L - 1 samples before the microphone's first.
+// The canceller's work on some samples, starting from the coefficients `initial` and with
+// `initial_hangover` blocks still to hold. `window` is the far end, from L - 1 samples before the
+// microphone's first.
 pub spec data Pass {
   settings: Settings,
   initial: List<F64>,
+  initial_hangover: Int,
   window: List<i16>,
   microphone: List<i16>,
 }
@@ -23,7 +25,7 @@ pub spec fn Pass.whole(settings: Settings, far_end: [i16], microphone: [i16]) ->
 
   initial = range_list(0, settings.filter_length).map(_ => 0.0)
   window = range_list(1, settings.filter_length).map(_ => i16(0)) + far_end
-  Pass { settings, initial, window, microphone }
+  Pass { settings, initial, initial_hangover: 0, window, microphone }
 }
 
 pub spec fn loudest(samples: [i16]) -> Int {
@@ -91,13 +93,37 @@ pub spec fn Pass.played(self, from: Int, upto: Int) -> [i16] {
   @window[from..upto + @settings.filter_length - 1]
 }
 
-pub spec fn Pass.is_double_talk(self, block: Int) -> Bool {
+// Whether the block has a detection of its own.
+pub spec fn Pass.has_talker(self, block: Int) -> Bool {
   opaque
 
   require 0 <= 256 * block < @microphone.size
 
   (from, upto) = (256 * block, min(256 * block + 256, @microphone.size))
   is_talker_heard(@microphone[from..upto], @played(from, upto), @settings)
+}
+
+// How many blocks are still to be held, as this one arrives.
+pub spec fn Pass.hangover_left(self, block: Int) -> Int {
+  require 0 <= block <= (@microphone.size + 255) / 256
+
+  if block == 0 { return @initial_hangover }
+  if @has_talker(block - 1) { return @settings.hangover_blocks }
+  max(@hangover_left(block - 1) - 1, 0)
+}
+
+pub spec fn Pass.is_double_talk(self, block: Int) -> Bool {
+  opaque
+
+  require 0 <= 256 * block < @microphone.size
+
+  @has_talker(block) or @hangover_left(block) > 0
+}
+
+pub spec fn Pass.is_held(self, block: Int) -> Bool {
+  require 0 <= 256 * block < @microphone.size
+
+  @is_double_talk(block) and not @has_talker(block)
 }
 
 // The coefficients as sample n arrives.
@@ -129,6 +155,7 @@ pub spec fn Pass.has_block(self, residual: [i16], index: Int, block: Block) -> B
   (from, upto) = (256 * index, min(256 * index + 256, @microphone.size))
   0 <= from < upto <= residual.size
     and block.is_double_talk == @is_double_talk(index)
+    and block.is_held == @is_held(index)
     and block.microphone_energy == energy_of(@microphone[from..upto])
     and block.residual_energy == energy_of(residual[from..upto])
 }
@@ -154,6 +181,7 @@ pub spec fn Pass.stretch(self, from: Int, upto: Int) -> Pass {
   Pass {
     settings: @settings,
     initial: @coefficients(from),
+    initial_hangover: @hangover_left(from / 256),
     window: @played(from, upto),
     microphone: @microphone[from..upto],
   }
@@ -188,9 +216,9 @@ pub proof fn row_is_true(pass: Pass, residual: [i16], blocks: [Block], index: In
     (decibels is none) == pass.microphone[from..upto].all(sample => sample == 0)
   }
 
-  // Silence is never taken for a talker.
+  // Silence is never taken for a talker, so it's flagged only if it's held.
   claim if pass.microphone[from..upto].all(sample => sample == 0) {
-    not blocks[index].is_double_talk
+    blocks[index].is_double_talk == blocks[index].is_held
   }
 
   prove pass.has_block(residual, index, blocks[index])

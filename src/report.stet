@@ -11,23 +11,39 @@ pub type Decibels = Decimal(2)
 // A sum of squared samples.
 pub type Energy = Size
 
-pub data Block { microphone_energy: Energy, residual_energy: Energy, is_double_talk: Bool }
+pub data Block {
+  microphone_energy: Energy,
+  residual_energy: Energy,
+  is_double_talk: Bool,
+  // Whether it's double-talk only because a talker was detected shortly before it.
+  is_held: Bool = false,
+}
 
 // What a run's report file holds.
 pub data Report { block_size: Size, blocks: List<Block> }
 pub Report is Bytes { is_saved = true }
 
-pub fn Block.measure(microphone: [i16], residual: [i16], is_double_talk: Bool) -> Block {
+pub fn Block.measure(
+  microphone: [i16],
+  residual: [i16],
+  is_double_talk: Bool,
+  is_held: Bool,
+) -> Block {
   claim if result.erle() returns decibels {
     (decibels is none) == microphone.all(sample => sample == 0)
   }
 
   claim (result.microphone_energy == 0) == microphone.all(sample => sample == 0)
-  claim result.is_double_talk == is_double_talk
+  claim result.is_double_talk == is_double_talk and result.is_held == is_held
   claim result.microphone_energy == energy_of(microphone)
   claim result.residual_energy == energy_of(residual)
 
-  Block { microphone_energy: energy(microphone), residual_energy: energy(residual), is_double_talk }
+  Block {
+    microphone_energy: energy(microphone),
+    residual_energy: energy(residual),
+    is_double_talk,
+    is_held,
+  }
 }
 
 fn energy(samples: [i16]) -> Energy {
@@ -84,17 +100,19 @@ const columns: List<Text> = [
   "residual_energy",
   "erle_db",
   "double_talk",
+  "held",
 ]
 
-// Whether these cells show the block's number, its energies and its flag, and whether it has an
+// Whether these cells show the block's number, its energies and its flags, and whether it has an
 // ERLE.
 spec fn is_row_of(cells: [Text], index: Int, block: Block) -> Bool {
-  cells.size == 8
+  cells.size == 9
     and cells[0] == signed_decimal(index)
     and cells[4] == signed_decimal(block.microphone_energy)
     and cells[5] == signed_decimal(block.residual_energy)
     and (cells[6] == "undefined") == (block.microphone_energy == 0)
     and cells[7] == if block.is_double_talk { "true" } else { "false" }
+    and cells[8] == if block.is_held { "true" } else { "false" }
 }
 
 // `header` is the microphone recording's.
@@ -119,6 +137,7 @@ pub fn Report.to_sheet(self, header: Header) -> csv.Writer {
       "{block.residual_energy}",
       if block.erle() is some(decibels) { decibels.text() } else { "undefined" },
       "{block.is_double_talk}",
+      "{block.is_held}",
     ])
   }
 

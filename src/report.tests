@@ -1,5 +1,5 @@
 fn erle_of(microphone: [i16], residual: [i16]) -> Decibels? {
-  Block.measure(microphone, residual, false).erle()
+  Block.measure(microphone, residual, false, false).erle()
 }
 
 expect erle_of([300, -400], [3, 4]) == 40.00
@@ -34,7 +34,7 @@ test "the summary adds up the energy outside double-talk" {
 
 test "the summary has room for the longest and loudest recording" {
   loudest = List.filled(256, i16(-32_768))
-  blocks = List.filled((1 << 26) / 256, Block.measure(loudest, loudest, false))
+  blocks = List.filled((1 << 26) / 256, Block.measure(loudest, loudest, false, false))
   expect summarize(blocks).erle_db == 0.00
 }
 
@@ -43,14 +43,16 @@ test "the sheet has a row for each block" {
     Block { microphone_energy: 1000, residual_energy: 1, is_double_talk: false },
     Block { microphone_energy: 0, residual_energy: 7, is_double_talk: false },
     Block { microphone_energy: 5, residual_energy: 10, is_double_talk: true },
+    Block { microphone_energy: 5, residual_energy: 10, is_double_talk: true, is_held: true },
   ]
 
   var sheet =
-    Report { block_size: 256, blocks }.to_sheet(Header { sample_rate: 8000, sample_count: 520 })
+    Report { block_size: 256, blocks }.to_sheet(Header { sample_rate: 8000, sample_count: 776 })
   expect sheet.take_text().lines() == [
-    "block,first_sample,sample_count,start_seconds,microphone_energy,residual_energy,erle_db,double_talk",
-    "0,0,256,0.000000,1000,1,30.00,false",
-    "1,256,256,0.032000,0,7,undefined,false",
-    "2,512,8,0.064000,5,10,-3.01,true",
+    "block,first_sample,sample_count,start_seconds,microphone_energy,residual_energy,erle_db,double_talk,held",
+    "0,0,256,0.000000,1000,1,30.00,false,false",
+    "1,256,256,0.032000,0,7,undefined,false,false",
+    "2,512,256,0.064000,5,10,-3.01,true,false",
+    "3,768,8,0.096000,5,10,-3.01,true,true",
   ]
 }

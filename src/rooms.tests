@@ -3,6 +3,7 @@ import server/scenarios { TestClient }
 import ./canceller { Settings }
 import ./main
 import ./scenes { ann_with, blocks_where, samples_of, start_run, wait_for }
+import ./signals { silence }
 
 with scenarios
 
@@ -51,5 +52,35 @@ test "hiss up to the noise floor isn't a talker, and isn't silence" {
 
     plain = finish_run(ann, one_tap)
     expect flagged_blocks(ann, plain) == [0, 1]
+  })
+}
+
+test "each detection holds the blocks after it, even a silent one" {
+  scenarios.run(main.main, () => {
+    microphone = blocks_of([900, 400, 900, 0, 400, 400])
+    ann = ann_with(List.filled(6 * 256, i16(1000)), microphone)
+    path = finish_run(ann, Settings { ..one_tap, hangover_blocks: 2 })
+
+    expect flagged_blocks(ann, path) == [0, 1, 2, 3, 4]
+    expect blocks_where(ann, path, "held", "true") == [1, 3, 4]
+    expect blocks_where(ann, path, "erle_db", "undefined") == [3]
+    expect residual_of(ann, path) == microphone[..1281] + silence(255)
+
+    // The ERLE is block 5's alone, which is 10·log10(256).
+    expect ann.get(path).int_at("summary.double_talk_blocks") == 5
+    expect ann.get(path).json_at("summary.erle_db") == "24.08"
+  })
+}
+
+test "a hangover carries on from one stretch to the next" {
+  set_time_limit(120s)
+  (hangover_blocks, last_held) = each((10, 265), (10_000, 299))
+  scenarios.run(main.main, () => {
+    levels = List.filled(255, i16(400)) + [900] + List.filled(44, i16(200))
+    ann = ann_with(List.filled(300 * 256, i16(1000)), blocks_of(levels))
+    path = finish_run(ann, Settings { ..one_tap, hangover_blocks })
+
+    expect flagged_blocks(ann, path) == List.filled_by(last_held - 254, i => 255 + i)
+    expect residual_of(ann, path)[256 * 256..(last_held + 1) * 256].all(sample => sample == -200)
   })
 }

@@ -9,7 +9,9 @@ import server/private_rows { Private }
 import server/sheets
 import server/verbs { Verbs }
 import ./access { Viewer }
-import ./canceller { FilterLength, NoiseFloor, Regularization, Settings, StepSize, Threshold }
+import ./canceller {
+  FilterLength, Hangover, NoiseFloor, Regularization, Settings, StepSize, Threshold,
+}
 import ./paging { PageQuery }
 import ./pcm
 import ./recordings { RecordingView }
@@ -67,6 +69,7 @@ data NewRun is Json {
   double_talk_threshold: Threshold,
   regularization: Regularization = 1,
   noise_floor: NoiseFloor = 0,
+  hangover_blocks: Hangover = 0,
 }
 
 fn create(caller: SignedIn<Text>, request: Request, new: NewRun) -> Response {
@@ -76,6 +79,7 @@ fn create(caller: SignedIn<Text>, request: Request, new: NewRun) -> Response {
     double_talk_threshold: new.double_talk_threshold,
     regularization: new.regularization,
     noise_floor: new.noise_floor,
+    hangover_blocks: new.hangover_blocks,
   }
 
   database.write(request, caller, (state, tx) => {

@@ -1,6 +1,6 @@
 import server/scenarios
 import ./main
-import ./scenes { ann_with, file_of, run_body, sign_up, upload }
+import ./scenes { ann_with, file_of, run_body, sign_up, upload, usual_json }
 
 with scenarios
 
@@ -13,8 +13,7 @@ test "a run shows what it was asked to do, until it's deleted" {
     path = "/runs/{accepted.text_at("id")}"
     shown = ann.get(path)
     expect shown.text_at("far_end.name") == "far" and shown.int_at("microphone.sample_count") == 2
-    expect shown.json_at("settings")
-      == `{"filter_length":8,"step_size":0.5,"double_talk_threshold":0.5,"regularization":1,"noise_floor":0}`
+    expect shown.json_at("settings") == usual_json
 
     expect ann.delete(path).status() == 204
     expect ann.get(path).status() == 404 and ann.delete(path).status() == 404
@@ -51,6 +50,9 @@ test "a setting that's out of range, or an unknown recording, is refused by name
       ("regularization", run_body("far", "mic", optional: `"regularization": null`)),
       ("noise_floor", run_body("far", "mic", optional: `"noise_floor": -1`)),
       ("noise_floor", run_body("far", "mic", optional: `"noise_floor": 32768`)),
+      ("hangover_blocks", run_body("far", "mic", optional: `"hangover_blocks": -1`)),
+      ("hangover_blocks", run_body("far", "mic", optional: `"hangover_blocks": 10001`)),
+      ("hangover_blocks", run_body("far", "mic", optional: `"hangover_blocks": 1.5`)),
     ]
 
     for (field, body) in refused {

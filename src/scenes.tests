@@ -56,9 +56,17 @@ pub fn ann_with(far_end: [i16], microphone: [i16]) -> TestClient {
 // What `run_body` asks for by default.
 pub const usual = Settings { filter_length: 8, step_size: 0.5, double_talk_threshold: 0.5 }
 
+// How a run shows those.
+pub const usual_json = `{"filter_length":8,"step_size":0.5,"double_talk_threshold":0.5,`
+  + `"regularization":1,"noise_floor":0,"hangover_blocks":0}`
+
 // Each one's name, its value and its default.
 fn optional_settings(settings: Settings) -> List<(Text, Int, Int)> {
-  [("regularization", settings.regularization, 1), ("noise_floor", settings.noise_floor, 0)]
+  [
+    ("regularization", settings.regularization, 1),
+    ("noise_floor", settings.noise_floor, 0),
+    ("hangover_blocks", settings.hangover_blocks, 0),
+  ]
 }
 
 // Starts a run over "far" and "mic", and returns its path. It leaves out each optional setting

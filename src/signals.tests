@@ -31,9 +31,9 @@ pub fn with_talker(take samples: List<i16>, from: Size, upto: Size) -> List<i16>
   samples
 }
 
-// Whether each block of 256 samples is double-talk, as README.md defines it.
-pub fn plain_flags(settings: Settings, far_end: [i16], microphone: [i16]) -> List<Bool> {
-  var flags = List<Bool>()
+// Whether a talker is detected in each block of 256 samples, as README.md defines it.
+pub fn plain_detections(settings: Settings, far_end: [i16], microphone: [i16]) -> List<Bool> {
+  var detections = List<Bool>()
   for start in 0..microphone.size by 256 {
     end = min(start + 256, microphone.size)
     var played = 0.0
@@ -47,10 +47,18 @@ pub fn plain_flags(settings: Settings, far_end: [i16], microphone: [i16]) -> Lis
       heard != 0 and F64(heard).abs() / played > settings.double_talk_threshold
     })
 
-    flags.push(is_over_echo and block.any(heard => Int(heard).abs() > settings.noise_floor))
+    detections.push(is_over_echo and block.any(heard => Int(heard).abs() > settings.noise_floor))
   }
 
-  flags
+  detections
+}
+
+// A block is double-talk if there's a detection in it, or in the hangover's blocks before it.
+pub fn plain_flags(settings: Settings, far_end: [i16], microphone: [i16]) -> List<Bool> {
+  detections = plain_detections(settings, far_end, microphone)
+  List.filled_by(detections.size, block => {
+    detections[max(block - settings.hangover_blocks, 0)..block + 1].has(true)
+  })
 }
 
 // The textbook's equations, a sample at a time, with `weights[k]` for a delay of k.

@@ -7,7 +7,7 @@ import codec
 import sha256
 import server/scenarios { TestClient }
 import ./main
-import ./scenes { log_in, wait_for }
+import ./scenes { log_in, usual_json, wait_for }
 
 with scenarios
 
@@ -25,17 +25,16 @@ fn with_old_data(scene: fn(TestClient)) {
 // Expects what the old server gave for these recordings.
 fn expect_old_results(client: TestClient, path: Str) {
   shown = wait_for(client, path, "done")
-  expect shown.json_at("settings")
-    == `{"filter_length":8,"step_size":0.5,"double_talk_threshold":0.5,"regularization":1,"noise_floor":0}`
+  expect shown.json_at("settings") == usual_json
   expect shown.int_at("summary.blocks") == 3 and shown.int_at("summary.double_talk_blocks") == 1
   expect shown.json_at("summary.erle_db") == "18.47"
 
   expect codec.hex(sha256.sha256(client.get("{path}/residual").bytes()))
     == "a17b78f4bede4ea82b36ac2279becb1fea5bdf319cf42c23caf285f8ab90abf6"
   expect client.get("{path}/blocks.csv").body.lines()[1..] == [
-    "0,0,256,0.000000,621602243,11630522,17.28,false",
-    "1,256,256,0.032000,13025663898,12398185453,0.21,true",
-    "2,512,88,0.064000,196922667,34,67.63,false",
+    "0,0,256,0.000000,621602243,11630522,17.28,false,false",
+    "1,256,256,0.032000,13025663898,12398185453,0.21,true,false",
+    "2,512,88,0.064000,196922667,34,67.63,false,false",
   ]
 }
 

@@ -208,7 +208,8 @@ test "a run that's done has both of its results, whenever the server was stopped
 
     path = start_run(keyed)
     expect_residual(ann, path, [100], [10])
-    expect ann.get("{path}/blocks.csv").body.lines()[1..] == ["0,0,1,0.000000,100,100,0.00,false"]
+    expect ann.get("{path}/blocks.csv").body.lines()[1..]
+      == ["0,0,1,0.000000,100,100,0.00,false,false"]
   })
 }
 
