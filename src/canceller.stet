@@ -25,6 +25,9 @@ pub type NoiseFloor = Int where 0 <= it <= 32_767
 // How many blocks stay frozen after one in which a talker is detected.
 pub type Hangover = Int where 0 <= it <= 10_000
 
+// How many samples late the far end is played. The canceller is given it already delayed.
+pub type Delay = Int where -1_000_000 <= it <= 1_000_000
+
 // A run that was stored before a setting was added is read with its default.
 pub data Settings {
   filter_length: FilterLength,
@@ -33,10 +36,11 @@ pub data Settings {
   regularization: Regularization = 1,
   noise_floor: NoiseFloor = 0,
   hangover_blocks: Hangover = 0,
+  delay: Delay = 0,
 }
 
 // Both lists go from the oldest far-end sample to the newest, so the last coefficient is the one
-// for an echo with no delay.
+// for an echo that comes just the setting's `delay` late.
 pub type Canceller {
   settings: Settings,
   pub readonly coefficients: List<F64>,
@@ -46,14 +50,12 @@ pub type Canceller {
   claim @coefficients.size == @settings.filter_length
   claim @history.size == @settings.filter_length - 1
 
-pub fn Canceller.new(settings: Settings) -> Canceller {
-  claim result.has_reached(Pass.whole(settings, [], []), 0)
+// `history` is what the far end played just before the microphone's first sample.
+pub fn Canceller.new(settings: Settings, take history: List<i16>) -> Canceller {
+  require history.size == settings.filter_length - 1
+  claim result.has_reached(Pass.whole(settings, history, []), 0)
 
-  Canceller {
-    settings,
-    coefficients: List.filled(settings.filter_length, 0.0),
-    history: List.filled(settings.filter_length - 1, i16(0)),
-  }
+  Canceller { settings, coefficients: List.filled(settings.filter_length, 0.0), history }
 }
 
 // What the canceller has to do with these samples, from where it is now.

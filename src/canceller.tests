@@ -6,6 +6,10 @@ import ./signals {
 const usual = Settings { filter_length: 8, step_size: 0.5, double_talk_threshold: 0.5 }
 const never_frozen = Settings { ..usual, double_talk_threshold: 1e9 }
 
+fn after_silence(settings: Settings) -> Canceller {
+  Canceller(settings, silence(settings.filter_length - 1))
+}
+
 fn Canceller.residual_of(edit self, far_end: [i16], microphone: [i16]) -> List<i16> {
   @process(far_end, microphone).residual
 }
@@ -16,13 +20,13 @@ expect [-32_768.5, -65_536.0, -1e300].all(value => to_sample(value) == -32_768)
 
 test "one tap, worked by hand" {
   // The coefficient goes from 0 to 1 * 20 * 3 / (9 + 1) = 6, and then to 6 - 2 * 2 / (4 + 1) = 5.2.
-  var canceller = Canceller(Settings { ..never_frozen, filter_length: 1, step_size: 1.0 })
+  var canceller = after_silence(Settings { ..never_frozen, filter_length: 1, step_size: 1.0 })
   expect canceller.residual_of([3, 2, 4], [20, 10, 0]) == [20, -2, -21]
 }
 
 test "it learns the room, and removes the echo" {
   far_end = noise(1024, 10_000)
-  var canceller = Canceller(usual)
+  var canceller = after_silence(usual)
   residual = canceller.residual_of(far_end, echo_of(far_end))
   expect residual[512..].all(sample => -2 <= sample <= 2)
 
@@ -36,7 +40,7 @@ test "regularization keeps room noise from wrecking the filter while the far end
   (regularization, is_kept) = each((1, false), (300, true))
   far_end = noise(1024, 10_000) + noise(1024, 2, seed: 3)
   var microphone = echo_of(far_end)
-  var canceller = Canceller(Settings { ..never_frozen, regularization })
+  var canceller = after_silence(Settings { ..never_frozen, regularization })
   for n, hiss in noise(2048, 50, seed: 4) { microphone[n] += hiss }
   _ = canceller.residual_of(far_end, microphone)
   expect ((canceller.coefficients.reversed()[2] - 0.25).abs() < 0.02) == is_kept
@@ -45,7 +49,7 @@ test "regularization keeps room noise from wrecking the filter while the far end
 test "a residual that's too loud is clamped" {
   // The filter learns to copy the far end, and then the microphone hears the opposite.
   loud = List.filled(256, i16(30_000))
-  var canceller = Canceller(Settings { ..never_frozen, filter_length: 1, step_size: 0.1 })
+  var canceller = after_silence(Settings { ..never_frozen, filter_length: 1, step_size: 0.1 })
   _ = canceller.residual_of(loud, loud)
   expect canceller.residual_of([30_000, -30_000], [-30_000, 30_000]) == [-32_768, 32_767]
 }
@@ -60,7 +64,7 @@ test "the coefficients stay finite with the largest step and a microphone that's
 
   far_end = noise(20_000, each(1, 32_767))
   microphone = List.filled_by(20_000, n => if n % 2 == 0 { i16(32_767) } else { -32_768 })
-  var canceller = Canceller(settings)
+  var canceller = after_silence(settings)
   expect not canceller.process(far_end, microphone).blocks.any(block => block.is_double_talk)
 
   // A step can lengthen w by at most μ·|d|·|x| / (x·x + L), which is no more than 32,768.
@@ -72,7 +76,7 @@ fn is_subnormal(value: F64) -> Bool { 0.0 < value.abs() < F64.smallest_normal() 
 
 test "muting the microphone while the far end plays doesn't slow the filter down" {
   far_end = noise(30_000, 10_000)
-  var canceller = Canceller(usual)
+  var canceller = after_silence(usual)
   residual = canceller.residual_of(far_end, echo_of(far_end[..1000]) + silence(29_000))
   expect residual[2000..] == silence(28_000)
   expect not canceller.coefficients.any(is_subnormal)
@@ -99,7 +103,7 @@ test "no recording or setting slows the filter down" (
   regularization: Regularization,
   passages: Passages,
 ) {
-  var canceller = Canceller(Settings {
+  var canceller = after_silence(Settings {
     ..never_frozen,
     filter_length: taps,
     step_size,
@@ -118,7 +122,7 @@ test "no recording or setting slows the filter down" (
 }
 
 test "with a silent far end, the residual is the microphone" (microphone: List<i16>) {
-  var canceller = Canceller(usual)
+  var canceller = after_silence(usual)
   expect canceller.residual_of(silence(microphone.size), microphone) == microphone
 }
 
@@ -141,7 +145,7 @@ test "it agrees with the plain canceller on any samples" (
   }
 
   (far_end, microphone) = (pairs.map(pair => pair.0), pairs.map(pair => pair.1))
-  var canceller = Canceller(settings)
+  var canceller = after_silence(settings)
   residual = canceller.residual_of(far_end, microphone)
   expect is_rounding_of(residual, plain_residual(settings, far_end, microphone))
 }
@@ -149,7 +153,7 @@ test "it agrees with the plain canceller on any samples" (
 test "it agrees with the plain canceller across blocks" {
   settings = Settings { ..usual, filter_length: each(1, 7, 256, 300) }
   far_end = noise(each(0, 1, 256, 257, 700), 20_000)
-  var canceller = Canceller(settings)
+  var canceller = after_silence(settings)
   residual = canceller.residual_of(far_end, echo_of(far_end))
   expect is_rounding_of(residual, plain_residual(settings, far_end, echo_of(far_end)))
 }
@@ -158,7 +162,7 @@ test "it agrees with the plain canceller through double-talk" {
   settings = Settings { ..usual, filter_length: each(7, 300) }
   far_end = noise(1200, 10_000)
   microphone = with_talker(echo_of(far_end), 500, 600)
-  var canceller = Canceller(settings)
+  var canceller = after_silence(settings)
   residual = canceller.residual_of(far_end, microphone)
   expect is_rounding_of(residual, plain_residual(settings, far_end, microphone))
 }
@@ -166,7 +170,7 @@ test "it agrees with the plain canceller through double-talk" {
 test "a talker freezes the filter for the whole block, and comes through with no echo" {
   far_end = noise(1024, 10_000)
   microphone = with_talker(echo_of(far_end), 700, 768)
-  var canceller = Canceller(usual)
+  var canceller = after_silence(usual)
   _ = canceller.residual_of(far_end[..512], microphone[..512])
   learned = copy canceller.coefficients
 
@@ -189,7 +193,7 @@ test "the blocks after a talker are held, and leave the filter as it was" (
 ) {
   settings = Settings { ..usual, hangover_blocks }
   far_end = noise(sounds.size * block_size, 10_000)
-  var microphone = List<i16>(), blocks = List<Processed>(), canceller = Canceller(settings)
+  var microphone = List<i16>(), blocks = List<Processed>(), canceller = after_silence(settings)
   for index, sound in sounds {
     played = far_end[index * block_size..(index + 1) * block_size]
     heard = sound.samples(played)
@@ -216,7 +220,7 @@ test "an echo isn't a talker for as long as the filter reaches back" {
   var far_end = silence(256)
   far_end[249] = 1000
   for (filter_length, is_double_talk) in [(8, false), (7, true)] {
-    var canceller = Canceller(Settings { ..usual, filter_length })
+    var canceller = after_silence(Settings { ..usual, filter_length })
     _ = canceller.process_block(far_end, silence(256))
     expect canceller.process_block([0], [100]).is_double_talk == is_double_talk
   }
@@ -245,7 +249,7 @@ test "double-talk begins just over the threshold, as that was written" (played: 
     threshold = written.to_float() else panic("that's a number")
     loudest_echo = Int(played).abs() * thousandths / 1000
     for heard in loudest_echo..=min(loudest_echo + 1, 32_768) {
-      var canceller = Canceller(Settings { ..usual, double_talk_threshold: threshold })
+      var canceller = after_silence(Settings { ..usual, double_talk_threshold: threshold })
       expect canceller.process_block([played], [i16(-heard)]).is_double_talk
         == (heard > loudest_echo)
     }
@@ -254,7 +258,7 @@ test "double-talk begins just over the threshold, as that was written" (played: 
 
 test "each block is reported, including a short last one" {
   far_end = noise(1100, 10_000)
-  var microphone = with_talker(echo_of(far_end), 511, 600), canceller = Canceller(usual)
+  var microphone = with_talker(echo_of(far_end), 511, 600), canceller = after_silence(usual)
   microphone[768..1024].fill(0)
 
   blocks = canceller.process(far_end, microphone).blocks
@@ -267,7 +271,7 @@ test "it doesn't matter at which block a recording is split" {
   far_end = noise(1100, 10_000)
   microphone = with_talker(echo_of(far_end), 600, 700)
   settings = Settings { ..usual, hangover_blocks: each(0, 1) }
-  var at_once = Canceller(settings), in_parts = Canceller(settings)
+  var at_once = after_silence(settings), in_parts = after_silence(settings)
   whole = at_once.process(far_end, microphone)
 
   at = each(0..=4) * block_size

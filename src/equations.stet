@@ -7,8 +7,8 @@ import ./canceller { Settings }
 import ./report { Block }
 
 // The canceller's work on some samples, starting from the coefficients `initial` and with
-// `initial_hangover` blocks still to hold. `window` is the far end, from L - 1 samples before the
-// microphone's first.
+// `initial_hangover` blocks still to hold. `window` is the delayed far end, from L - 1 samples
+// before the microphone's first.
 pub spec data Pass {
   settings: Settings,
   initial: List<F64>,
@@ -19,12 +19,11 @@ pub spec data Pass {
   where initial.size == settings.filter_length
     and window.size == settings.filter_length - 1 + microphone.size
 
-// A whole run. The coefficients start at 0, and the far end is silent before its start.
-pub spec fn Pass.whole(settings: Settings, far_end: [i16], microphone: [i16]) -> Pass {
-  require far_end.size == microphone.size
+// A whole run. The coefficients start at 0, and no block is held.
+pub spec fn Pass.whole(settings: Settings, window: [i16], microphone: [i16]) -> Pass {
+  require window.size == settings.filter_length - 1 + microphone.size
 
   initial = range_list(0, settings.filter_length).map(_ => 0.0)
-  window = range_list(1, settings.filter_length).map(_ => i16(0)) + far_end
   Pass { settings, initial, initial_hangover: 0, window, microphone }
 }
 

@@ -24,7 +24,7 @@ pub spec fn has_header(file: [u8], header: Header) -> Bool {
     and little_endian(file[8..12]) == header.sample_count
 }
 
-// The file's sample n. A recording is silent after its end.
+// The file's sample n. A recording is silent before its start and after its end.
 pub spec fn sample_in(file: [u8], n: Int) -> i16 {
   at = 12 + 2 * n
   if 12 <= at <= file.size - 2 { i16.wrap(file[at] + 256 * file[at + 1]) } else { 0 }

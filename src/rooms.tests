@@ -84,3 +84,29 @@ test "a hangover carries on from one stretch to the next" {
     expect residual_of(ann, path)[256 * 256..(last_held + 1) * 256].all(sample => sample == -200)
   })
 }
+
+// 1,000 samples, all 0 but one.
+fn click(at: Size, level: i16) -> List<i16> { silence(at) + [level] + silence(999 - at) }
+
+test "a late echo is taken for a talker, unless the delay brings it within the filter's reach" {
+  scenarios.run(main.main, () => {
+    ann = ann_with(click(0, 1000), click(600, 400))
+    settings = Settings { ..one_tap, filter_length: 4 }
+    for delay in [0, 1_000_000, -1_000_000] {
+      missed = finish_run(ann, Settings { ..settings, delay })
+      expect flagged_blocks(ann, missed) == [2]
+    }
+
+    reached = finish_run(ann, Settings { ..settings, delay: 598 })
+    expect flagged_blocks(ann, reached) == []
+  })
+}
+
+test "a negative delay uses the far end from before the microphone's start and after its end" {
+  scenarios.run(main.main, () => {
+    ann = ann_with([1000, 0, 0, 0, 2000], [-300, 0, 800])
+    path = finish_run(ann, Settings { ..one_tap, filter_length: 3, delay: -2 })
+    expect flagged_blocks(ann, path) == []
+    expect residual_of(ann, path) == [-300, 0, 800]
+  })
+}

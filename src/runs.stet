@@ -10,7 +10,7 @@ import server/sheets
 import server/verbs { Verbs }
 import ./access { Viewer }
 import ./canceller {
-  FilterLength, Hangover, NoiseFloor, Regularization, Settings, StepSize, Threshold,
+  Delay, FilterLength, Hangover, NoiseFloor, Regularization, Settings, StepSize, Threshold,
 }
 import ./paging { PageQuery }
 import ./pcm
@@ -70,6 +70,7 @@ data NewRun is Json {
   regularization: Regularization = 1,
   noise_floor: NoiseFloor = 0,
   hangover_blocks: Hangover = 0,
+  delay: Delay = 0,
 }
 
 fn create(caller: SignedIn<Text>, request: Request, new: NewRun) -> Response {
@@ -80,6 +81,7 @@ fn create(caller: SignedIn<Text>, request: Request, new: NewRun) -> Response {
     regularization: new.regularization,
     noise_floor: new.noise_floor,
     hangover_blocks: new.hangover_blocks,
+    delay: new.delay,
   }
 
   database.write(request, caller, (state, tx) => {

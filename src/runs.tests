@@ -1,6 +1,6 @@
 import server/scenarios
 import ./main
-import ./scenes { ann_with, file_of, run_body, sign_up, upload, usual_json }
+import ./scenes { ann_with, file_of, run_body, sign_up, upload, usual_json, wait_for }
 
 with scenarios
 
@@ -17,6 +17,19 @@ test "a run shows what it was asked to do, until it's deleted" {
 
     expect ann.delete(path).status() == 204
     expect ann.get(path).status() == 404 and ann.delete(path).status() == 404
+  })
+}
+
+test "each optional setting may be at either end of its range" {
+  optional = each(
+    `"regularization":1,"noise_floor":0,"hangover_blocks":0,"delay":-1000000`,
+    `"regularization":32767,"noise_floor":32767,"hangover_blocks":10000,"delay":1000000`,
+  )
+
+  scenarios.run(main.main, () => {
+    ann = ann_with([1, 2, 3], [1, 2])
+    path = "/runs/{ann.post("/runs", run_body("far", "mic", optional: optional)).text_at("id")}"
+    expect wait_for(ann, path, "done").json_at("settings").ends_with(",{optional}}")
   })
 }
 
@@ -53,6 +66,8 @@ test "a setting that's out of range, or an unknown recording, is refused by name
       ("hangover_blocks", run_body("far", "mic", optional: `"hangover_blocks": -1`)),
       ("hangover_blocks", run_body("far", "mic", optional: `"hangover_blocks": 10001`)),
       ("hangover_blocks", run_body("far", "mic", optional: `"hangover_blocks": 1.5`)),
+      ("delay", run_body("far", "mic", optional: `"delay": 1000001`)),
+      ("delay", run_body("far", "mic", optional: `"delay": -1000001`)),
     ]
 
     for (field, body) in refused {

@@ -19,7 +19,7 @@ pub fn echo_of(far_end: [i16]) -> List<i16> {
 }
 
 // The same in a room with one reflection, of any delay.
-pub fn late_echo_of(far_end: [i16], delay: Size) -> List<i16> {
+pub fn late_echo_of(far_end: [i16], delay: Int) -> List<i16> {
   List.filled_by(far_end.size, n => i16(sample_at(far_end, n - delay) / 4))
 }
 
@@ -38,7 +38,7 @@ pub fn plain_detections(settings: Settings, far_end: [i16], microphone: [i16]) -
     end = min(start + 256, microphone.size)
     var played = 0.0
     for n in start - settings.filter_length + 1..end {
-      played = max(played, F64(sample_at(far_end, n)).abs())
+      played = max(played, F64(sample_at(far_end, n - settings.delay)).abs())
     }
 
     // Over a silent far end, any sound's ratio is infinite.
@@ -61,13 +61,13 @@ pub fn plain_flags(settings: Settings, far_end: [i16], microphone: [i16]) -> Lis
   })
 }
 
-// The textbook's equations, a sample at a time, with `weights[k]` for a delay of k.
+// The textbook's equations, a sample at a time, with `weights[k]` for tap k.
 pub fn plain_residual(settings: Settings, far_end: [i16], microphone: [i16]) -> List<F64> {
   taps = settings.filter_length
   flags = plain_flags(settings, far_end, microphone)
   var weights = List.filled(taps, 0.0), residual = List<F64>()
   for n, heard in microphone {
-    inputs = List.filled_by(taps, k => F64(sample_at(far_end, n - k)))
+    inputs = List.filled_by(taps, k => F64(sample_at(far_end, n - k - settings.delay)))
     var estimate = 0.0, energy = F64(taps * settings.regularization.pow(2))
     for k in 0..taps {
       estimate += weights[k] * inputs[k]

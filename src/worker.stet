@@ -131,9 +131,12 @@ spec fn Contents.were_read(self, inputs: Inputs) -> Bool {
     and stored_files.holds(inputs.microphone.file, @microphone)
 }
 
-// The work that they call for, on their first `count` samples.
-spec fn Contents.pass(self, settings: Settings, count: Int) -> Pass {
-  Pass.whole(settings, samples_in(@far_end, 0, count), samples_in(@microphone, 0, count))
+// The work that they call for, on the microphone's first `count` samples. Its sample n goes with
+// the far end's sample n - D.
+spec fn Contents.pass(self, settings: Settings, count: Size) -> Pass {
+  Settings { filter_length, delay, .. } = settings
+  window = samples_in(@far_end, 1 - filter_length - delay, count - delay)
+  Pass.whole(settings, window, samples_in(@microphone, 0, count))
 }
 
 // Stops early, and returns none, once `is_deleted` is true.
@@ -159,7 +162,11 @@ fn cancel_echo(inputs: Inputs, settings: Settings, is_deleted: fn() -> Bool) -> 
 
   header = inputs.microphone.header
   prove inputs.microphone.file.blob.size == 12 + 2 * count
-  var filter = Canceller(settings), residual_file = header.to_bytes(), blocks = List<Block>()
+  delay = settings.delay
+  history = read_samples(inputs.far_end, 1 - settings.filter_length - delay, -delay)
+  var filter = Canceller(settings, history)
+  var residual_file = header.to_bytes()
+  var blocks = List<Block>()
   residual_file.reserve(header.file_size())
 
   var from = 0
@@ -176,7 +183,7 @@ fn cancel_echo(inputs: Inputs, settings: Settings, is_deleted: fn() -> Bool) -> 
     if is_deleted() { return none }
 
     upto = min(from + stretch_size, header.sample_count)
-    far_end = read_samples(inputs.far_end, from, upto)
+    far_end = read_samples(inputs.far_end, from - delay, upto - delay)
     microphone = read_samples(inputs.microphone, from, upto)
 
     spec (filter_before, file_before) = (filter, residual_file)
@@ -195,7 +202,7 @@ fn cancel_echo(inputs: Inputs, settings: Settings, is_deleted: fn() -> Bool) -> 
     } by {
       pass = contents.pass(settings, count)
       prove is_under_way(pass, filter_before, file_before, blocks, from)
-      prove far_end == samples_in(contents.far_end, from, upto)
+      prove far_end == samples_in(contents.far_end, from - delay, upto - delay)
       prove microphone == samples_in(contents.microphone, from, upto)
       prove pass.played(from, from) + far_end == pass.played(from, upto)
       prove microphone == pass.microphone[from..upto]
@@ -247,8 +254,8 @@ spec fn is_under_way(
   filter.has_reached(pass, done) and pass.has_output(samples_in(residual_file, 0, done), blocks)
 }
 
-// A recording is silent after its end.
-fn read_samples(source: Recording, from: pcm.SampleCount, upto: pcm.SampleCount) -> List<i16> {
+// A recording is silent before its start and after its end.
+fn read_samples(source: Recording, from: Int, upto: Int) -> List<i16> {
   require from <= upto
   claim if succeeds { result.size == upto - from }
   claim if succeeds {
@@ -257,13 +264,12 @@ fn read_samples(source: Recording, from: pcm.SampleCount, upto: pcm.SampleCount)
     }
   }
 
-  var samples = List<i16>()
-  count = min(upto, source.header.sample_count) - from
-  if count > 0 {
-    samples =
-      pcm.read_samples(stored_files.read(source.file, pcm.offset_of(from), pcm.sample_size * count))
+  var samples = List.filled(upto - from, i16(0))
+  (start, end) = (max(from, 0), min(upto, source.header.sample_count))
+  if start < end {
+    stored = stored_files.read(source.file, pcm.offset_of(start), pcm.sample_size * (end - start))
+    samples[start - from..end - from].copy_from(pcm.read_samples(stored))
   }
 
-  samples.grow_to(upto - from, 0)
   samples
 }

@@ -8,7 +8,7 @@ import ./scenes {
   wait_for,
 }
 import ./signals {
-  echo_of, is_rounding_of, late_echo_of, noise, plain_residual, silence, with_talker,
+  echo_of, is_rounding_of, late_echo_of, noise, plain_flags, plain_residual, silence, with_talker,
 }
 
 with scenarios
@@ -175,6 +175,41 @@ test "a long filter and its detector carry on from one stretch to the next" {
     path = start_run(ann, settings)
     expect_residual(ann, path, far_end, microphone, settings)
     expect flagged_blocks(ann, path) == flagged
+  })
+}
+
+test "a delay moves the far end, whatever part of it the microphone then meets" {
+  set_time_limit(120s)
+  scenarios.run(main.main, () => {
+    far_end = noise(700, 10_000)
+    microphone = with_talker(noise(600, 1000, seed: 3), 300, 310)
+    ann = ann_with(far_end, microphone)
+
+    // These put each end of the far end before, inside and after the samples that are used.
+    for delay in [-707, -706, -703, -700, -400, -100, -8, -7, -3, -1, 1, 255, 256, 599, 600] {
+      settings = Settings { ..usual, delay }
+      path = start_run(ann, settings)
+      expect_residual(ann, path, far_end, microphone, settings)
+
+      flagged = blocks_where(ann, path, "double_talk", "true")
+      expect [0, 1, 2].map(block => flagged.has(block))
+        == plain_flags(settings, far_end, microphone)
+    }
+  })
+}
+
+test "all four optional settings carry on from one stretch to the next" {
+  set_time_limit(120s)
+  delay = each(-300, 300)
+  scenarios.run(main.main, () => {
+    settings = Settings { ..usual, regularization: 300, noise_floor: 60, hangover_blocks: 2, delay }
+    far_end = noise(stretch_size + 1100, 10_000)
+    echo = late_echo_of(far_end, delay + 3)
+    microphone = with_talker(echo, stretch_size - 300, stretch_size - 290)
+    ann = ann_with(far_end, microphone)
+    path = start_run(ann, settings)
+    expect_residual(ann, path, far_end, microphone, settings)
+    expect flagged_blocks(ann, path) == "254 255 256"
   })
 }
 
