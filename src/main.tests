@@ -64,6 +64,7 @@ test "nobody else's uploads, runs, pages or quota depend on Ann's" {
       "/runs?limit=1",
       "{path}/residual",
       "{path}/blocks.csv",
+      "{path}/echo_path.csv",
     ])
   })
 }

@@ -2,7 +2,7 @@
 import server/scenarios { TestClient }
 import ./canceller { Settings }
 import ./main
-import ./scenes { ann_with, blocks_where, samples_of, start_run, wait_for }
+import ./scenes { ann_with, blocks_where, echo_path_of, samples_of, start_run, wait_for }
 import ./signals { silence }
 
 with scenarios
@@ -35,9 +35,11 @@ test "regularization makes the steps smaller" {
     regularized = finish_run(ann, Settings { ..settings, regularization: 100 })
     expect ann.get(regularized).int_at("settings.regularization") == 100
     expect residual_of(ann, regularized) == [80, 40, 20]
+    expect echo_path_of(ann, regularized) == ["0,0,0.700000"]
 
     plain = finish_run(ann, settings)
     expect residual_of(ann, plain) == [80, 0, 0]
+    expect echo_path_of(ann, plain) == ["0,0,0.800000"]
   })
 }
 
@@ -52,6 +54,7 @@ test "hiss up to the noise floor isn't a talker, and isn't silence" {
 
     plain = finish_run(ann, one_tap)
     expect flagged_blocks(ann, plain) == [0, 1]
+    for path in [floored, plain] { expect echo_path_of(ann, path) == ["0,0,0.000000"] }
   })
 }
 
@@ -74,7 +77,7 @@ test "each detection holds the blocks after it, even a silent one" {
 
 test "a hangover carries on from one stretch to the next" {
   set_time_limit(120s)
-  (hangover_blocks, last_held) = each((10, 265), (10_000, 299))
+  (hangover_blocks, last_held, row) = each((10, 265, "0,0,0.200000"), (10_000, 299, "0,0,0.400000"))
   scenarios.run(main.main, () => {
     levels = List.filled(255, i16(400)) + [900] + List.filled(44, i16(200))
     ann = ann_with(List.filled(300 * 256, i16(1000)), blocks_of(levels))
@@ -82,6 +85,7 @@ test "a hangover carries on from one stretch to the next" {
 
     expect flagged_blocks(ann, path) == List.filled_by(last_held - 254, i => 255 + i)
     expect residual_of(ann, path)[256 * 256..(last_held + 1) * 256].all(sample => sample == -200)
+    expect echo_path_of(ann, path) == [row]
   })
 }
 
@@ -99,6 +103,8 @@ test "a late echo is taken for a talker, unless the delay brings it within the f
 
     reached = finish_run(ann, Settings { ..settings, delay: 598 })
     expect flagged_blocks(ann, reached) == []
+    expect echo_path_of(ann, reached)
+      == ["0,598,0.000000", "1,599,0.000000", "2,600,0.399998", "3,601,0.000000"]
   })
 }
 
@@ -108,5 +114,6 @@ test "a negative delay uses the far end from before the microphone's start and a
     path = finish_run(ann, Settings { ..one_tap, filter_length: 3, delay: -2 })
     expect flagged_blocks(ann, path) == []
     expect residual_of(ann, path) == [-300, 0, 800]
+    expect echo_path_of(ann, path) == ["0,-2,0.400000", "1,-1,0.000000", "2,0,-0.299999"]
   })
 }

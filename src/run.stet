@@ -23,7 +23,13 @@ pub fn Inputs.of(take far_end: Recording, take microphone: Recording) -> Inputs?
   Inputs { far_end, microphone }
 }
 
-pub data Results { residual: Recording, report: File, summary: Summary }
+pub data Results {
+  residual: Recording,
+  report: File,
+  summary: Summary,
+  // None only for a run that was done before echo paths were kept.
+  echo_path: File? = none,
+}
 
 pub type Failure = over_quota | server_error
 
@@ -68,6 +74,7 @@ pub fn Run.finish(
   header: Header,
   take residual: File,
   take report: File,
+  take echo_path: File,
   summary: Summary,
 ) {
   require header == @microphone.header
@@ -75,11 +82,12 @@ pub fn Run.finish(
     and results.residual.header == header
     and results.residual.file == residual
     and results.report == report
+    and results.echo_path == echo_path
     and results.summary == summary
 
   recorded =
     Recording.of(header, residual) else panic("a residual is as long as its microphone recording")
-  @progress = :done(Results { residual: recorded, report, summary })
+  @progress = :done(Results { residual: recorded, report, summary, echo_path })
 }
 
 pub fn Run.give_up(edit self, failure: Failure) { @progress = :failed(failure) }

@@ -12,6 +12,7 @@ import ./access { Viewer }
 import ./canceller {
   Delay, FilterLength, Hangover, NoiseFloor, Regularization, Settings, StepSize, Threshold,
 }
+import ./echo_path { EchoPath }
 import ./paging { PageQuery }
 import ./pcm
 import ./recordings { RecordingView }
@@ -26,6 +27,7 @@ pub fn add_routes(edit router: http.Router<Text>) {
   router.read("GET /runs/:id", show)
   router.stream("GET /runs/:id/residual", download_residual)
   router.read("GET /runs/:id/blocks.csv", download_report)
+  router.read("GET /runs/:id/echo_path.csv", download_echo_path)
   router.write("DELETE /runs/:id", delete)
 }
 
@@ -168,6 +170,21 @@ fn download_report(caller: SignedIn<Text>, id: Str, request: Request) -> Respons
   })
 
   sheets.download("{found.microphone.name}-blocks-{id}.csv", sheet)
+}
+
+fn download_echo_path(caller: SignedIn<Text>, id: Str, request: Request) -> Response {
+  found = find(database.state(), access.viewer_for(caller), id)
+  file = results_of(found).echo_path
+    else fail error.conflict("The run was done before echo paths were kept.", code: "no_echo_path")
+  contents = stored_files.read(file, 0, file.blob.size)
+
+  sheet = request.compute(() => {
+    saved =
+      bytes.try_decode<EchoPath>(contents) else fail error.other("a stored echo path is damaged")
+    saved.to_sheet()
+  })
+
+  sheets.download("{found.microphone.name}-echo-path-{id}.csv", sheet)
 }
 
 fn delete(caller: SignedIn<Text>, request: Request, id: Str) -> Response {

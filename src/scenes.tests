@@ -103,3 +103,12 @@ pub fn blocks_where(client: TestClient, path: Str, column: Str, cell: Str) -> Li
   at = rows[0].find(column) else panic("the report has that column")
   rows[1..].filter(row => row[at] == cell).map(row => row[0].to_int() else panic("that's a number"))
 }
+
+// The rows of a run's echo path, after its header.
+pub fn echo_path_of(client: TestClient, path: Str) -> List<Text> {
+  reply = client.get("{path}/echo_path.csv")
+  expect reply.status() == 200 and reply.header("content-type") == "text/csv; charset=utf-8"
+  lines = reply.body.lines()
+  expect lines[0] == "tap,lag,coefficient"
+  lines[1..].map(line => "{line}")
+}

@@ -61,8 +61,11 @@ pub fn plain_flags(settings: Settings, far_end: [i16], microphone: [i16]) -> Lis
   })
 }
 
+// `weights` are as they stood after the last sample.
+pub data PlainRun { residual: List<F64>, weights: List<F64> }
+
 // The textbook's equations, a sample at a time, with `weights[k]` for tap k.
-pub fn plain_residual(settings: Settings, far_end: [i16], microphone: [i16]) -> List<F64> {
+pub fn plain_run(settings: Settings, far_end: [i16], microphone: [i16]) -> PlainRun {
   taps = settings.filter_length
   flags = plain_flags(settings, far_end, microphone)
   var weights = List.filled(taps, 0.0), residual = List<F64>()
@@ -82,7 +85,11 @@ pub fn plain_residual(settings: Settings, far_end: [i16], microphone: [i16]) -> 
     }
   }
 
-  residual
+  PlainRun { residual, weights }
+}
+
+pub fn plain_residual(settings: Settings, far_end: [i16], microphone: [i16]) -> List<F64> {
+  plain_run(settings, far_end, microphone).residual
 }
 
 // Whether each sample is the plain one, rounded. The two add in different orders, so a value that's

@@ -7,7 +7,7 @@ import codec
 import sha256
 import server/scenarios { TestClient }
 import ./main
-import ./scenes { log_in, usual_json, wait_for }
+import ./scenes { echo_path_of, log_in, usual_json, wait_for }
 
 with scenarios
 
@@ -38,10 +38,19 @@ fn expect_old_results(client: TestClient, path: Str) {
   ]
 }
 
-test "a run that the old server finished keeps its results" {
-  with_old_data(ann => expect_old_results(ann, done_run))
+test "a run that the old server finished keeps its results, and has no echo path" {
+  with_old_data(ann => {
+    expect_old_results(ann, done_run)
+    reply = ann.get("{done_run}/echo_path.csv")
+    expect reply.status() == 409 and reply.text_at("error") == "no_echo_path"
+    expect ann.delete(done_run).status() == 204
+  })
 }
 
-test "a run that the old server left pending gets the results that it would have" {
-  with_old_data(ann => expect_old_results(ann, pending_run))
+test "a run that the old server left pending gets the same results, and an echo path" {
+  with_old_data(ann => {
+    expect_old_results(ann, pending_run)
+    rows = echo_path_of(ann, pending_run)
+    expect rows.size == 8 and rows[2].starts_with("2,2,0.2") and rows[5].starts_with("5,5,-0.12")
+  })
 }

@@ -12,6 +12,7 @@ import server/rules
 import server/saved_state { Operator, Tx }
 import ./access
 import ./canceller { Canceller, Output, Settings }
+import ./echo_path { EchoPath }
 import ./equations { Pass }
 import ./pcm { samples_in }
 import ./recording { Recording }
@@ -74,12 +75,13 @@ fn try_run(operator: Operator, job: jobs.Job<RunKey>) {
   }
 }
 
-// Both files are saved in one change, so a run never has just one.
+// All three files are saved in one change, so a run never has just some.
 fn save(operator: Operator, key: RunKey, outcome: Outcome) {
   claim before attachments.create_many(contents: contents) {
-    contents.size == 2
+    contents.size == 3
       and contents[0] == outcome.residual_file
       and bytes.spells(contents[1], Report { block_size: 256, blocks: outcome.blocks })
+      and bytes.spells(contents[2], outcome.echo_path)
   }
 
   // The header that's stored beside the residual is its file's first twelve bytes.
@@ -92,11 +94,11 @@ fn save(operator: Operator, key: RunKey, outcome: Outcome) {
     rules.no_caller(),
     key.owner,
     database.upload_folder(),
-    [outcome.residual_file, report_file],
+    [outcome.residual_file, report_file, bytes.encode(outcome.echo_path)],
     database,
     (state, tx, files) => {
       end_run(edit state, edit tx, operator, key, pending => {
-        pending.finish(header, residual: files[0], report: files[1], summary)
+        pending.finish(header, residual: files[0], report: files[1], echo_path: files[2], summary)
       })
     },
   )
@@ -120,9 +122,9 @@ fn end_run(edit state: State, edit tx: Tx, operator: Operator, key: RunKey, end:
   state.runs.put(viewer.key(key.id), Private(tx.user_id, found))
 }
 
-data Outcome { residual_file: List<u8>, blocks: List<Block> }
+data Outcome { residual_file: List<u8>, blocks: List<Block>, echo_path: EchoPath }
 
-// What a run's two files hold.
+// What a run's two recordings hold.
 spec data Contents { far_end: List<u8>, microphone: List<u8> }
 
 // Whether everything that has been read of the inputs agrees with these contents.
@@ -156,6 +158,15 @@ fn cancel_echo(inputs: Inputs, settings: Settings, is_deleted: fn() -> Bool) -> 
       if contents.were_read(inputs) {
         contents.pass(settings, count)
           .has_output(samples_in(outcome.residual_file, 0, count), outcome.blocks)
+      }
+    }
+  }
+
+  // The echo path is the filter that made those, as it stood after the last sample.
+  claim if succeeds and result is some(outcome) {
+    outcome.echo_path.delay == settings.delay and every contents: Contents {
+      if contents.were_read(inputs) {
+        outcome.echo_path.shows(contents.pass(settings, count).coefficients(count))
       }
     }
   }
@@ -221,7 +232,7 @@ fn cancel_echo(inputs: Inputs, settings: Settings, is_deleted: fn() -> Bool) -> 
     from = upto
   }
 
-  Outcome { residual_file, blocks }
+  Outcome { residual_file, blocks, echo_path: EchoPath.of(filter.coefficients, delay) }
 }
 
 // `Canceller.process`, on another thread.

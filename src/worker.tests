@@ -4,16 +4,17 @@ import tasks
 import server/scenarios { TestClient, remove_file, set_disk_fault, stored_rows, wait }
 import ./main
 import ./scenes {
-  ann_with, blocks_where, file_of, run_body, samples_of, sign_up, start_run, upload, usual,
-  wait_for,
+  ann_with, blocks_where, echo_path_of, file_of, run_body, samples_of, sign_up, start_run, upload,
+  usual, wait_for,
 }
 import ./signals {
-  echo_of, is_rounding_of, late_echo_of, noise, plain_flags, plain_residual, silence, with_talker,
+  echo_of, is_rounding_of, late_echo_of, noise, plain_flags, plain_run, silence, with_talker,
 }
 
 with scenarios
 
-fn expect_residual(
+// Waits for the run, and compares its residual and its echo path with the plain canceller's.
+fn expect_results(
   client: TestClient,
   path: Str,
   far_end: [i16],
@@ -23,7 +24,15 @@ fn expect_residual(
   _ = wait_for(client, path, "done")
   file = client.get("{path}/residual").bytes()
   expect file[..12] == file_of(microphone)[..12] and file.size == 12 + 2 * microphone.size
-  expect is_rounding_of(samples_of(file), plain_residual(settings, far_end, microphone))
+  plain = plain_run(settings, far_end, microphone)
+  expect is_rounding_of(samples_of(file), plain.residual)
+
+  rows = echo_path_of(client, path)
+  expect rows.size == settings.filter_length
+  for tap, row in rows {
+    expect row.strip_prefix("{tap},{tap + settings.delay},")?.to_float() is some(coefficient)
+      and (coefficient - plain.weights[tap]).abs() <= 0.000_000_501
+  }
 }
 
 // The numbers of the blocks that a run's report flags as double-talk.
@@ -42,12 +51,17 @@ test "a run stores its residual, and says how well it did" {
     microphone = with_talker(echo_of(far_end), 600, 700)
     ann = ann_with(far_end, microphone)
     path = start_run(ann)
-    expect_residual(ann, path, far_end, microphone)
+    expect_results(ann, path, far_end, microphone)
 
     shown = ann.get(path)
     expect shown.int_at("summary.blocks") == 5 and shown.int_at("summary.double_talk_blocks") == 1
     expect shown.json_at("summary.erle_db").to_float() is some(erle) and 20.0 < erle < 30.0
-    expect sign_up("bo").get("{path}/residual").status() == 404
+    bo = sign_up("bo")
+    expect bo.get("{path}/residual").status() == 404
+    expect bo.get("{path}/echo_path.csv").status() == 404
+
+    expect ann.delete(path).status() == 204
+    expect ann.get("{path}/echo_path.csv").status() == 404
   })
 }
 
@@ -70,7 +84,7 @@ test "the report describes the stored residual, with its double-talk and its sil
     microphone[768..1024].fill(0)
     ann = ann_with(far_end, microphone)
     path = start_run(ann)
-    expect_residual(ann, path, far_end, microphone)
+    expect_results(ann, path, far_end, microphone)
 
     sheet = ann.get("{path}/blocks.csv")
     expect sheet.header("content-type") == "text/csv; charset=utf-8"
@@ -100,7 +114,7 @@ test "a downloaded residual is clamped, whether or not the filter is frozen" {
     (far_end, microphone) = (loud + [30_000, -30_000], loud + [-heard, heard])
     ann = ann_with(far_end, microphone)
     path = start_run(ann, settings)
-    expect_residual(ann, path, far_end, microphone, settings)
+    expect_results(ann, path, far_end, microphone, settings)
     expect samples_of(ann.get("{path}/residual").bytes())[256..] == [-32_768, 32_767]
 
     // The report measures the clamped samples.
@@ -138,7 +152,7 @@ test "the residual is as long as the microphone, whatever the far end's length" 
   scenarios.run(main.main, () => {
     (far_end, microphone) = (noise(far_count, 10_000), echo_of(noise(microphone_count, 10_000)))
     ann = ann_with(far_end, microphone)
-    expect_residual(ann, start_run(ann), far_end, microphone)
+    expect_results(ann, start_run(ann), far_end, microphone)
   })
 }
 
@@ -149,7 +163,7 @@ test "the filter carries on from one stretch to the next" {
     microphone = echo_of(far_end + far_end[..300])
     ann = ann_with(far_end, microphone)
     path = start_run(ann)
-    expect_residual(ann, path, far_end, microphone)
+    expect_results(ann, path, far_end, microphone)
     expect ann.get(path).int_at("summary.blocks") == 259
   })
 }
@@ -173,7 +187,7 @@ test "a long filter and its detector carry on from one stretch to the next" {
     microphone = with_talker(echo, stretch_size + talk_from, stretch_size + talk_upto)
     ann = ann_with(far_end, microphone)
     path = start_run(ann, settings)
-    expect_residual(ann, path, far_end, microphone, settings)
+    expect_results(ann, path, far_end, microphone, settings)
     expect flagged_blocks(ann, path) == flagged
   })
 }
@@ -189,7 +203,7 @@ test "a delay moves the far end, whatever part of it the microphone then meets" 
     for delay in [-707, -706, -703, -700, -400, -100, -8, -7, -3, -1, 1, 255, 256, 599, 600] {
       settings = Settings { ..usual, delay }
       path = start_run(ann, settings)
-      expect_residual(ann, path, far_end, microphone, settings)
+      expect_results(ann, path, far_end, microphone, settings)
 
       flagged = blocks_where(ann, path, "double_talk", "true")
       expect [0, 1, 2].map(block => flagged.has(block))
@@ -208,7 +222,7 @@ test "all four optional settings carry on from one stretch to the next" {
     microphone = with_talker(echo, stretch_size - 300, stretch_size - 290)
     ann = ann_with(far_end, microphone)
     path = start_run(ann, settings)
-    expect_residual(ann, path, far_end, microphone, settings)
+    expect_results(ann, path, far_end, microphone, settings)
     expect flagged_blocks(ann, path) == "254 255 256"
   })
 }
@@ -226,12 +240,12 @@ test "whatever fails, a run that was accepted is finished, once" {
     })
 
     if reply.end is :status(202) { _ = wait_for(ann, "/runs/{reply.text_at("id")}", "done") }
-    expect_residual(ann, start_run(keyed), far_end, microphone)
+    expect_results(ann, start_run(keyed), far_end, microphone)
     expect ann.get("/runs").int_at("runs.size") == 1
   })
 }
 
-test "a run that's done has both of its results, whenever the server was stopped" {
+test "a run that's done has all of its results, whenever the server was stopped" {
   set_time_limit(120s)
   scenarios.run(main.main, () => {
     ann = ann_with([100], [10])
@@ -242,7 +256,7 @@ test "a run that's done has both of its results, whenever the server was stopped
     })
 
     path = start_run(keyed)
-    expect_residual(ann, path, [100], [10])
+    expect_results(ann, path, [100], [10])
     expect ann.get("{path}/blocks.csv").body.lines()[1..]
       == ["0,0,1,0.000000,100,100,0.00,false,false"]
   })
@@ -266,7 +280,7 @@ test "engineers who run at the same time each get their own residuals" {
     })
 
     for i, path in paths {
-      expect_residual(clients[i % 2], path, far_end, microphones[i % 2])
+      expect_results(clients[i % 2], path, far_end, microphones[i % 2])
     }
   })
 }
@@ -299,11 +313,26 @@ test "a run whose results don't fit the quota fails, and works once there's room
     expect wait_for(ann, second, "failed").text_at("failure") == "over_quota"
     expect ann.get("{second}/residual").status() == 409
     expect ann.get("{second}/blocks.csv").status() == 409
+    expect ann.get("{second}/echo_path.csv").text_at("error") == "not_done"
     wait(2m)
-    expect file_names().size == 4  // The two recordings, and the first run's results.
+    expect file_names().size == 5  // The two recordings, and the first run's results.
 
     expect ann.delete(first).status() == 204
-    expect_residual(ann, start_run(ann), far_end, microphone)
+    expect_results(ann, start_run(ann), far_end, microphone)
+  })
+}
+
+test "a run fails if there's room for all but its echo path" {
+  // A tap of 0 takes a byte. So the results are more than the room that's left, then more than the
+  // whole quota, and then the echo path alone is.
+  filter_length = each(3500, 6000, 32_768)
+  scenarios.run(main.main, settings: ["QUOTA_BYTES=7000"], () => {
+    ann = ann_with([], silence(1000))
+    path = start_run(ann, Settings { ..usual, filter_length })
+    expect wait_for(ann, path, "failed").text_at("failure") == "over_quota"
+    wait(2m)
+    expect file_names().size == 2
+    expect_results(ann, start_run(ann), [], silence(1000))
   })
 }
 
@@ -326,7 +355,9 @@ test "a run waits out a short failure, even if its recordings are deleted" {
     for name in ["far", "mic"] { expect ann.delete("/recordings/{name}").status() == 204 }
     expect ann.get(path).text_at("status") == "pending"
     expect ann.get("{path}/residual").status() == 409
-    expect_residual(ann, path, far_end, microphone)
+    too_early = ann.get("{path}/echo_path.csv")
+    expect too_early.status() == 409 and too_early.text_at("error") == "not_done"
+    expect_results(ann, path, far_end, microphone)
   })
 }
 
@@ -338,7 +369,7 @@ test "a run waits for as long as the disk is too full to save anything" {
     wait(1h)
 
     set_disk_fault(:ok)
-    expect_residual(ann, path, [100], [10])
+    expect_results(ann, path, [100], [10])
   })
 }
 
@@ -362,7 +393,7 @@ test "any name of a recording can be in a download's name" {
     expect upload(ann, "%22%3B%C3%A9", file_of([1])).status() == 201
     name = `\";é`
     path = "/runs/{ann.post("/runs", run_body(name, name)).text_at("id")}"
-    expect_residual(ann, path, [1], [1])
+    expect_results(ann, path, [1], [1])
     expect ann.get("{path}/blocks.csv").status() == 200
   })
 }

@@ -1,0 +1,56 @@
+// The filter that a run ended with, which is its estimate of the room's echo.
+import bytes { Bytes }
+import csv
+import ./canceller { Delay }
+
+// A Decimal has no −0.
+pub type Coefficient = Decimal(6)
+
+// What a run's echo path file holds. Tap 0 comes first, and weighs the newest far-end sample.
+pub data EchoPath { delay: Delay, coefficients: List<Coefficient> }
+pub EchoPath is Bytes { is_saved = true }
+
+// Whether this shows those weights, which are in the canceller's order, with tap 0 last.
+pub spec fn EchoPath.shows(self, weights: [F64]) -> Bool {
+  @coefficients.size == weights.size and every tap, shown in @coefficients {
+    Coefficient.from_float(weights[weights.size - 1 - tap], :half_up) == shown
+  }
+}
+
+pub fn EchoPath.of(weights: [F64], delay: Delay) -> EchoPath {
+  claim result.shows(weights) and result.delay == delay
+
+  EchoPath { delay, coefficients: weights.reversed().map(to_coefficient) }
+}
+
+// A sample can move a weight by at most 2^15, and a run has at most 2^26 samples, so a weight is
+// within a quarter of a Coefficient's range.
+fn to_coefficient(weight: F64) -> Coefficient {
+  Coefficient.from_float(weight, :half_up) else panic("a weight is finite and within 2^41")
+}
+
+// Whether these cells show the tap, its lag and its coefficient.
+spec fn EchoPath.has_row(self, tap: Int, cells: [Text]) -> Bool {
+  0 <= tap < @coefficients.size
+    and cells.size == 3
+    and cells[0] == signed_decimal(tap)
+    and cells[1] == signed_decimal(tap + @delay)
+    and cells[2] == @coefficients[tap].text()
+}
+
+pub fn EchoPath.to_sheet(self) -> csv.Writer {
+  // After the columns' names, there's one row for each tap, in order.
+  claim csv.Writer.write_row.calls.size == 1 + @coefficients.size
+  claim before csv.Writer.write_row(_, cells) {
+    tap = csv.Writer.write_row.calls.size - 1
+    tap < 0 or @has_row(tap, cells)
+  }
+
+  var sheet = csv.Writer.for_programs(',')
+  sheet.write_row(["tap", "lag", "coefficient"])
+  for tap, coefficient in @coefficients {
+    sheet.write_row(["{tap}", "{tap + @delay}", coefficient.text()])
+  }
+
+  sheet
+}
