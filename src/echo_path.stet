@@ -29,6 +29,24 @@ fn to_coefficient(weight: F64) -> Coefficient {
   Coefficient.from_float(weight, :half_up) else panic("a weight is finite and within 2^41")
 }
 
+// Whether no coefficient is further from 0 than this tap's, and no earlier one is as far.
+spec fn EchoPath.is_strongest(self, tap: Int) -> Bool {
+  0 <= tap < @coefficients.size and every other, coefficient in @coefficients {
+    (size, strongest) = (coefficient.units.abs(), @coefficients[tap].units.abs())
+    if other < tap { size < strongest } else { size <= strongest }
+  }
+}
+
+// Returns none if every coefficient is 0.
+pub fn EchoPath.strongest_lag(self) -> Int? {
+  claim (result is none) == @coefficients.all(coefficient => coefficient == 0)
+  claim if result is some(lag) { @is_strongest(lag - @delay) }
+
+  tap = try @coefficients.find_max_by(coefficient => coefficient.abs())
+  if @coefficients[tap] == 0 { return none }
+  tap + @delay
+}
+
 // Whether these cells show the tap, its lag and its coefficient.
 spec fn EchoPath.has_row(self, tap: Int, cells: [Text]) -> Bool {
   0 <= tap < @coefficients.size

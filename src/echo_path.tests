@@ -28,3 +28,13 @@ test "the sheet has a row for each tap, from the newest sample's" {
   expect sheet.take_text().lines()
     == ["tap,lag,coefficient", "0,-1,1.500000", "1,0,0.000000", "2,1,-0.250000"]
 }
+
+fn strongest_of(by_tap: [F64]) -> Int? { EchoPath.of(by_tap.reversed(), 100).strongest_lag() }
+
+test strongest_of {
+  [0.1, -0.3, 0.2]            => 101
+  [0.0, 0.3, -0.3, 0.3]       => 101
+  [0.299_999_6, 0.300_000_4]  => 100  // They're shown alike.
+  [0.0, -0.000_000_6]         => 101
+  [0.000_000_4, -0.000_000_4] => none
+}

@@ -70,12 +70,18 @@ fn erle(microphone: Energy, residual: Energy) -> Decibels? {
   )
 }
 
-pub data Summary { blocks: Size, double_talk_blocks: Size, erle_db: Decibels? }
+pub data Summary {
+  blocks: Size,
+  double_talk_blocks: Size,
+  erle_db: Decibels?,
+  strongest_lag: Int? = none,
+}
+
 pub Summary is Json { writes_null = true }
 
 // The ERLE leaves out double-talk, where the residual is meant to keep the talker's voice.
-pub fn summarize(blocks: [Block]) -> Summary {
-  claim result.blocks == blocks.size
+pub fn summarize(blocks: [Block], strongest_lag: Int?) -> Summary {
+  claim result.blocks == blocks.size and result.strongest_lag == strongest_lag
   claim result.double_talk_blocks == blocks.count(block => block.is_double_talk)
   claim (result.erle_db is none)
     == blocks.all(block => block.is_double_talk or block.microphone_energy == 0)
@@ -88,6 +94,7 @@ pub fn summarize(blocks: [Block]) -> Summary {
       echo_only.sum(block => block.microphone_energy),
       echo_only.sum(block => block.residual_energy),
     ),
+    strongest_lag,
   }
 }
 

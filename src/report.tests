@@ -26,16 +26,16 @@ test "the summary adds up the energy outside double-talk" {
   quiet = Block { microphone_energy: 100, residual_energy: 9, is_double_talk: false }
   loud = Block { microphone_energy: 900, residual_energy: 1, is_double_talk: false }
   talk = Block { microphone_energy: 5000, residual_energy: 5000, is_double_talk: true }
-  expect summarize([quiet, talk, loud])
-    == Summary { blocks: 3, double_talk_blocks: 1, erle_db: 20.00 }
-  expect summarize([talk]) == Summary { blocks: 1, double_talk_blocks: 1, erle_db: none }
-  expect summarize([]) == Summary { blocks: 0, double_talk_blocks: 0, erle_db: none }
+  expect summarize([quiet, talk, loud], 7)
+    == Summary { blocks: 3, double_talk_blocks: 1, erle_db: 20.00, strongest_lag: 7 }
+  expect summarize([talk], none) == Summary { blocks: 1, double_talk_blocks: 1, erle_db: none }
+  expect summarize([], none) == Summary { blocks: 0, double_talk_blocks: 0, erle_db: none }
 }
 
 test "the summary has room for the longest and loudest recording" {
   loudest = List.filled(256, i16(-32_768))
   blocks = List.filled((1 << 26) / 256, Block.measure(loudest, loudest, false, false))
-  expect summarize(blocks).erle_db == 0.00
+  expect summarize(blocks, none).erle_db == 0.00
 }
 
 test "the sheet has a row for each block" {

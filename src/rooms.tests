@@ -3,7 +3,7 @@ import server/scenarios { TestClient }
 import ./canceller { Settings }
 import ./main
 import ./scenes { ann_with, blocks_where, echo_path_of, samples_of, start_run, wait_for }
-import ./signals { silence }
+import ./signals { late_echo_of, noise, silence }
 
 with scenarios
 
@@ -27,6 +27,11 @@ fn flagged_blocks(client: TestClient, path: Str) -> List<Int> {
   blocks_where(client, path, "double_talk", "true")
 }
 
+// As JSON.
+fn strongest_lag_of(client: TestClient, path: Str) -> Text {
+  client.get(path).json_at("summary.strongest_lag")
+}
+
 test "regularization makes the steps smaller" {
   scenarios.run(main.main, () => {
     ann = ann_with([100, 100, 100], [80, 80, 80])
@@ -36,6 +41,7 @@ test "regularization makes the steps smaller" {
     expect ann.get(regularized).int_at("settings.regularization") == 100
     expect residual_of(ann, regularized) == [80, 40, 20]
     expect echo_path_of(ann, regularized) == ["0,0,0.700000"]
+    expect strongest_lag_of(ann, regularized) == "0"
 
     plain = finish_run(ann, settings)
     expect residual_of(ann, plain) == [80, 0, 0]
@@ -54,7 +60,9 @@ test "hiss up to the noise floor isn't a talker, and isn't silence" {
 
     plain = finish_run(ann, one_tap)
     expect flagged_blocks(ann, plain) == [0, 1]
-    for path in [floored, plain] { expect echo_path_of(ann, path) == ["0,0,0.000000"] }
+    for path in [floored, plain] {
+      expect echo_path_of(ann, path) == ["0,0,0.000000"] and strongest_lag_of(ann, path) == "null"
+    }
   })
 }
 
@@ -98,11 +106,11 @@ test "a late echo is taken for a talker, unless the delay brings it within the f
     settings = Settings { ..one_tap, filter_length: 4 }
     for delay in [0, 1_000_000, -1_000_000] {
       missed = finish_run(ann, Settings { ..settings, delay })
-      expect flagged_blocks(ann, missed) == [2]
+      expect flagged_blocks(ann, missed) == [2] and strongest_lag_of(ann, missed) == "null"
     }
 
     reached = finish_run(ann, Settings { ..settings, delay: 598 })
-    expect flagged_blocks(ann, reached) == []
+    expect flagged_blocks(ann, reached) == [] and strongest_lag_of(ann, reached) == "600"
     expect echo_path_of(ann, reached)
       == ["0,598,0.000000", "1,599,0.000000", "2,600,0.399998", "3,601,0.000000"]
   })
@@ -115,5 +123,29 @@ test "a negative delay uses the far end from before the microphone's start and a
     expect flagged_blocks(ann, path) == []
     expect residual_of(ann, path) == [-300, 0, 800]
     expect echo_path_of(ann, path) == ["0,-2,0.400000", "1,-1,0.000000", "2,0,-0.299999"]
+    expect strongest_lag_of(ann, path) == "-2"
+  })
+}
+
+test "of two lags that are as strong, the summary has the lower" {
+  scenarios.run(main.main, () => {
+    ann = ann_with([1000, 0], [-300, 300])
+    path = finish_run(ann, Settings { ..one_tap, filter_length: 2 })
+    expect echo_path_of(ann, path) == ["0,0,-0.299999", "1,1,0.299999"]
+    expect strongest_lag_of(ann, path) == "0"
+  })
+}
+
+test "a long filter finds the delay that lets a short one remove the echo" {
+  set_time_limit(120s)
+  scenarios.run(main.main, () => {
+    far_end = noise(2048, 10_000)
+    ann = ann_with(far_end, late_echo_of(far_end, 400))
+    search = finish_run(ann, Settings { ..one_tap, filter_length: 512 })
+    delay = ann.get(search).int_at("summary.strongest_lag") - 2
+
+    short = finish_run(ann, Settings { ..one_tap, filter_length: 8, delay })
+    expect strongest_lag_of(ann, short) == "400"
+    expect residual_of(ann, short)[1024..].all(sample => -2 <= sample <= 2)
   })
 }

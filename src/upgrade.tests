@@ -41,6 +41,7 @@ fn expect_old_results(client: TestClient, path: Str) {
 test "a run that the old server finished keeps its results, and has no echo path" {
   with_old_data(ann => {
     expect_old_results(ann, done_run)
+    expect ann.get(done_run).json_at("summary.strongest_lag") == "null"
     reply = ann.get("{done_run}/echo_path.csv")
     expect reply.status() == 409 and reply.text_at("error") == "no_echo_path"
     expect ann.delete(done_run).status() == 204
@@ -52,5 +53,6 @@ test "a run that the old server left pending gets the same results, and an echo 
     expect_old_results(ann, pending_run)
     rows = echo_path_of(ann, pending_run)
     expect rows.size == 8 and rows[2].starts_with("2,2,0.2") and rows[5].starts_with("5,5,-0.12")
+    expect ann.get(pending_run).int_at("summary.strongest_lag") == 2
   })
 }

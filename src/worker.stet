@@ -88,7 +88,7 @@ fn save(operator: Operator, key: RunKey, outcome: Outcome) {
   claim before Run.finish(header: header) { pcm.has_header(outcome.residual_file, header) }
 
   header = pcm.read_header(outcome.residual_file) else panic("a residual begins with its header")
-  summary = report.summarize(outcome.blocks)
+  summary = report.summarize(outcome.blocks, outcome.echo_path.strongest_lag())
   report_file = bytes.encode(Report { block_size: canceller.block_size, blocks: outcome.blocks })
   attachments.create_many(
     rules.no_caller(),

@@ -65,14 +65,15 @@ test "a run stores its residual, and says how well it did" {
   })
 }
 
-test "a summary's ERLE is null if the microphone is silent or empty, or is all double-talk" {
+test "a summary has nulls if the microphone is silent or empty, or is all double-talk" {
   (microphone, blocks, double_talk_blocks) =
     each((silence(300), 2, 0), (silence(0), 0, 0), (noise(300, 20_000), 2, 2))
   scenarios.run(main.main, () => {
     ann = ann_with(noise(300, 1000), microphone)
     summary = wait_for(ann, start_run(ann), "done").json_at("summary")
     expect summary
-      == "\{\"blocks\":{blocks},\"double_talk_blocks\":{double_talk_blocks},\"erle_db\":null}"
+      == "\{\"blocks\":{blocks},\"double_talk_blocks\":{double_talk_blocks},\"erle_db\":null,"
+        + `"strongest_lag":null}`
     expect ann.get("/runs").json_at("runs.0.summary") == summary
   })
 }
