@@ -1,6 +1,6 @@
 // What the canceller has to compute, as README.md defines it. Only claims use this. It goes a
 // sample at a time, and shares no code with the canceller but `math.dot`.
-part proofs/stretches
+part proofs/hangover, proofs/stretches
 
 import math
 import ./canceller { Settings }

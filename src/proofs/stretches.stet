@@ -1,13 +1,33 @@
 // Why the canceller may work a block at a time, and the worker a stretch at a time.
 part of equations
 
-proof fn stretch_keeps_flag(pass: Pass, from: Int, upto: Int, block: Int) {
+proof fn stretch_keeps_talker(pass: Pass, from: Int, upto: Int, block: Int) {
   require pass.is_stretch(from, upto), 0 <= 256 * block < upto - from
-  claim pass.stretch(from, upto).is_double_talk(block) == pass.is_double_talk(from / 256 + block)
+  claim pass.stretch(from, upto).has_talker(block) == pass.has_talker(from / 256 + block)
 
   part = pass.stretch(from, upto)
   (a, b) = (256 * block, min(256 * block + 256, upto - from))
   prove part.played(a, b) == pass.played(from + a, from + b)
+}
+
+proof fn stretch_keeps_hangover(pass: Pass, from: Int, upto: Int, block: Int) {
+  require pass.is_stretch(from, upto), 0 <= block <= (upto - from + 255) / 256
+  decreases block
+  claim pass.stretch(from, upto).hangover_left(block) == pass.hangover_left(from / 256 + block)
+
+  if block > 0 {
+    stretch_keeps_hangover(pass, from, upto, block - 1)
+    stretch_keeps_talker(pass, from, upto, block - 1)
+  }
+}
+
+proof fn stretch_keeps_flag(pass: Pass, from: Int, upto: Int, block: Int) {
+  require pass.is_stretch(from, upto), 0 <= 256 * block < upto - from
+  claim pass.stretch(from, upto).is_double_talk(block) == pass.is_double_talk(from / 256 + block)
+  claim pass.stretch(from, upto).is_held(block) == pass.is_held(from / 256 + block)
+
+  stretch_keeps_talker(pass, from, upto, block)
+  stretch_keeps_hangover(pass, from, upto, block)
 }
 
 proof fn stretch_keeps_coefficients(pass: Pass, from: Int, upto: Int, n: Int) {
@@ -45,7 +65,10 @@ pub proof fn stretches_join(
   claim pass.has_output(residual + more_residual, blocks + more_blocks)
   claim identical(pass.stretch(from, upto).coefficients(upto - from), pass.coefficients(upto))
   claim pass.stretch(from, upto).played(upto - from, upto - from) == pass.played(upto, upto)
+  claim pass.stretch(from, upto).hangover_left((upto - from + 255) / 256)
+    == pass.hangover_left((upto + 255) / 256)
 
+  stretch_keeps_hangover(pass, from, upto, (upto - from + 255) / 256)
   stretch_keeps_coefficients(pass, from, upto, upto - from)
   joined = residual + more_residual
   prove every n, sample in joined { is_rounded_and_clamped(sample, pass.error(n)) } by {
