@@ -206,6 +206,7 @@ pub proof fn row_is_true(pass: Pass, residual: [i16], blocks: [Block], index: In
   claim if blocks[index].is_double_talk {
     every n in from..=upto { identical(pass.coefficients(n), pass.coefficients(from)) }
   } by {
+    // The row's flag is the equations' flag, so the lemma above applies.
     prove every n in from..=upto { identical(pass.coefficients(n), pass.coefficients(from)) } by {
       double_talk_freezes_the_filter(pass, index, n)
     }

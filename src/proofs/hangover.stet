@@ -50,7 +50,6 @@ pub proof fn talker_freezes_the_filter(pass: Pass, detected: Int, n: Int) {
   if n > 256 * detected {
     block = (n - 1) / 256
     if block > detected { hangover_lasts(pass, detected, block) }
-    prove pass.is_double_talk(block)
     talker_freezes_the_filter(pass, detected, n - 1)
   }
 }
