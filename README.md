@@ -2,7 +2,8 @@
 
 An HTTP service where audio engineers try an echo canceller on their own recordings. Upload a far-end
 and a microphone recording, choose the settings, and it runs normalized LMS in the background. Then
-download the residual, and a report of each block's echo return loss enhancement (ERLE).
+download the residual, a report of each block's echo return loss enhancement (ERLE), and the echo
+path that the filter learned.
 
 ## Running it
 
@@ -40,6 +41,41 @@ And this runs the canceller over them:
     while [ "$(api $URL/runs/$ID | field status)" = pending ]; do sleep 1; done
     api $URL/runs/$ID/residual -o residual.ecb
     api $URL/runs/$ID/blocks.csv
+    api $URL/runs/$ID/echo_path.csv
+
+## Real rooms
+
+The defaults suit clean signals like those. For a real call at 16 kHz, start with:
+
+    "regularization": 300, "hangover_blocks": 16, "double_talk_threshold": 0.35
+
+The first keeps room noise from wrecking the filter while the far end is quiet, and the second keeps
+it frozen between a talker's syllables. 16 blocks are about a quarter of a second, so use 48 at
+48 kHz. In a model of a 20-second call, these removed 26 dB of echo while the near end talked.
+
+If hiss is flagged in the far end's pauses, add `"noise_floor": 60`, or just over your hiss's peak.
+That protects a talker's onset less.
+
+### Finding the delay
+
+The filter only finds an echo whose lag is from `delay` to `delay` + `filter_length` − 1 samples.
+150 ms of playback delay is 2,400 samples at 16 kHz, so 512 taps would miss it. Run a long filter
+first, and read the summary's `strongest_lag`. Then run a short one that starts a little before that:
+
+    run() {
+      ID=$(api $URL/runs --json '{"far_end": "far", "microphone": "mic", "step_size": 0.5,
+        "double_talk_threshold": 0.35, "regularization": 300, "hangover_blocks": 16,
+        "filter_length": '$1', "delay": '$2'}' | field id)
+      while [ "$(api $URL/runs/$ID | field status)" = pending ]; do sleep 1; done
+      api $URL/runs/$ID
+    }
+
+    LAG=$(run 8192 0 | python3 -c "import json, sys; print(json.load(sys.stdin)['summary']['strongest_lag'])")
+    run 512 $((LAG - 64))
+
+A real echo stands out from the rest of echo_path.csv, which also shows how many taps its tail needs.
+If nothing stands out, or `strongest_lag` is null, search again with another `delay`. Use a negative
+one if the microphone's recording may have started later than the far end's.
 
 ## Routes
 
@@ -51,7 +87,7 @@ And this runs the canceller over them:
 | `GET`, `DELETE /recordings/:name` | Download or delete a recording |
 | `POST /runs` | Queues a run, and returns it with 202. It honors an `Idempotency-Key` header |
 | `GET /runs/:id` | Its `status` is `pending`, `done` with a `summary`, or `failed` with a `failure` |
-| `GET /runs/:id/residual`, `GET /runs/:id/blocks.csv` | Its results, or 409 unless it's done |
+| `GET /runs/:id/residual`, `GET /runs/:id/blocks.csv`, `GET /runs/:id/echo_path.csv` | Its results, or 409 `not_done` unless it's done |
 | `DELETE /runs/:id` | Deletes the run and its results, and stops it if it's pending |
 | `GET /recordings`, `GET /runs` | Lists, by name and newest first. Pass `limit`, and a page's `next` as `from` |
 | `GET /healthz` | Says that the server is up |
@@ -67,25 +103,41 @@ have 2^26 samples, which is 23 minutes at 48 kHz.
 
 ## The canceller
 
-| Setting | Range |
-|-|-|
-| `filter_length`, L | 1 to 32,768 samples |
-| `step_size`, μ | Above 0 and below 2 |
-| `double_talk_threshold`, T | Above 0. 0.5 suits an echo that's at least 6 dB below the far end |
+| Setting | Range | Default |
+|-|-|-|
+| `filter_length`, L | 1 to 32,768 samples | |
+| `step_size`, μ | Above 0 and below 2 | |
+| `double_talk_threshold`, T | Above 0. 0.5 suits an echo that's at least 6 dB below the far end | |
+| `regularization`, R | 1 to 32,767 | 1 |
+| `noise_floor`, F | 0 to 32,767 | 0 |
+| `hangover_blocks`, H | 0 to 10,000 | 0 |
+| `delay`, D | −1,000,000 to 1,000,000 samples | 0 |
+
+All but μ and T are whole numbers. A bad one gets 400, with its name in `field`.
+
+The far end is delayed first, for both the filter and the detector: the microphone's sample n goes
+with the far end's sample n − D. Only samples outside the far-end recording are silent.
 
 With x the last L far-end samples and d the microphone's, the residual is e = d − w·x. The
-coefficients w start at 0, and after each sample gain g·x, where g = μ·e / (x·x + L). A g that's
+coefficients w start at 0, and after each sample gain g·x, where g = μ·e / (x·x + L·R²). A g that's
 within 10^-100 of 0 is skipped, since floats that get much smaller are slow.
 
-A block is 256 samples, and the last may be shorter. It's flagged as double-talk if the microphone's
-peak in it is over T times the far end's peak in it and the L − 1 samples before (Geigel's detector).
-The echo is still subtracted there, but w doesn't change.
+A block is 256 samples, and the last may be shorter. A talker is detected in it if the microphone's
+peak in it is over F, and over T times the far end's peak in it and the L − 1 samples before
+(Geigel's detector). That block and the H after it are flagged as double-talk, and one that's flagged
+without a detection of its own is *held*. The echo is still subtracted in a flagged block, but w
+doesn't change.
 
 blocks.csv has `block`, `first_sample`, `sample_count`, `start_seconds`, `microphone_energy`,
-`residual_energy`, `erle_db` and `double_talk`. An energy is a sum of squared samples, as they're
-stored. ERLE is 10·log10(microphone energy / residual energy), and `undefined` if the microphone is
-silent. A silent residual counts as an energy of 1. A run's `summary` has the ERLE of all its
-unflagged blocks together, or null if that's undefined.
+`residual_energy`, `erle_db`, `double_talk` and `held`. An energy is a sum of squared samples, as
+they're stored. ERLE is 10·log10(microphone energy / residual energy), and `undefined` if the
+microphone is silent. A silent residual counts as an energy of 1. A run's `summary` has the ERLE of
+all its unflagged blocks together, or null if that's undefined.
+
+echo_path.csv has w as it stood after the last sample, in L rows of `tap`, `lag` and `coefficient`.
+Tap 0 weighs the newest far-end sample, a lag is tap + D, and a coefficient has six decimal places.
+The summary's `strongest_lag` is the lag whose coefficient, as shown, is furthest from 0. It's the
+lowest on a tie, and null if all show 0.
 
 ## What's proved, and what's tested
 
@@ -99,16 +151,23 @@ Proved:
   recordings can be a run's inputs if, and only if, their rates agree.
 - **The residual** that's made for a run comes from that run's recordings and settings. Its file
   begins with the microphone's rate and count, which are also what's stored beside it, and it has
-  that many samples. Each is the e of the equations above, rounded, or clamped if it's out of range.
+  that many samples. Each is the e of the equations above, with the far end delayed by D, and is
+  rounded, or clamped if it's out of range.
   src/equations.stet has those equations in 64-bit floats, and leaves w·x to `math.dot`. That e is
   always a number, and never NaN, is only tested.
-- **Double-talk.** A block is flagged in the report exactly when the detector above says so, and the
-  coefficients are unchanged across each flagged block. A silent block is never flagged. This holds
-  for any filter and any length of recording. The proof compares floats, so that a peak of exactly
-  T times the far end's isn't flagged is only tested.
+- **Double-talk.** A block is flagged in the report exactly when a talker is detected in it or in one
+  of the H blocks before it, and is held exactly when it's flagged with no detection of its own. The
+  coefficients never change in a block with a detection, nor in the H after it. A silent block is
+  flagged only if it's held. This holds for any filter and any length of recording. The proof
+  compares floats, so that a peak of exactly T times the far end's isn't flagged is only tested.
+- **The echo path** that's made for a run is the w of the same equations that give its residual,
+  after the last sample, as Stet's `Decimal` rounds it to six places. It's handed over to be stored
+  together with the residual and the report, and finishing a run always gives it an echo path file.
+  An echo path's CSV has a row for each tap, in order, with its lag and coefficient. Its strongest
+  lag is as defined above, including ties and null.
 - **The report.** A block's energies are those of its microphone samples and its saved residual
   samples. A report's CSV has a row for each block, in order, with that block's number, energies and
-  flag. Its ERLE is `undefined` exactly when all of the block's microphone samples are 0. A summary
+  flags. Its ERLE is `undefined` exactly when all of the block's microphone samples are 0. A summary
   counts the blocks and the flags that it's given, and has no ERLE exactly when every unflagged block
   is silent.
 - **Accepted runs.** The change that saves a run also queues one job. That the job finishes the run
@@ -120,14 +179,18 @@ Proved:
   lookups. It doesn't cover the two lists, the quota or timing.
 
 Checked at run time:
-- An ERLE is a finite decimal, on every call.
+- An ERLE, and each coefficient of an echo path, is a finite decimal, on every call.
 - A residual's header and length are the microphone's, again as it's saved.
 - Engineers stay within their limits, and change only their own rows, at every change.
 
 Only tested:
 - That a good upload is accepted, and that a run has the recordings and settings that you asked for.
-- That a run's residual, report and summary are then attached to it, and that the summary is of that
-  report's blocks.
+- That a run's residual, report, echo path and summary are then attached to it, each in its place,
+  and that the summary is of that report's blocks and that echo path.
+- That a coefficient is shown to the nearest millionth, and never as −0.
+- That runs stored before the optional settings still open, and that with the defaults a run has the
+  results that it had then. src/upgrade.tests tries one done run and one pending run. That it's no
+  slower was only measured by hand.
 - That a file reads back as it was stored, and that each download sends the right one.
 - That the equations cancel an echo, and agree with the plain version in src/signals.tests.
 - That no recording or setting makes the coefficients small enough to slow a run down.
@@ -135,5 +198,5 @@ Only tested:
 - That an upload or a run survives crashes, power failures and a full disk, and that a run never has
   half of its results.
 - That no route, including the lists and the quota, shows anything of one engineer's to another.
-- On the built server, by test/run.stet: the largest recording, and that one engineer's backlog
-  doesn't hold up another.
+- On the built server, by test/run.stet: the largest recording, the longest echo path, and that one
+  engineer's backlog doesn't hold up another.

@@ -13,7 +13,7 @@ const max_samples = 1 << 26
 const longest_filter = 32_768
 
 data Joined is Json { token: Text }
-data Summary { blocks: Int, double_talk_blocks: Int, erle_db: F64 }
+data Summary { blocks: Int, double_talk_blocks: Int, erle_db: F64, strongest_lag: Int? }
 data Run is Json { id: Text, status: Text, summary: Summary? }
 
 fn insist(holds: Bool, what: Literal) {
@@ -61,13 +61,14 @@ fn upload_pair(api: web.Client, count: Size) {
   upload(api, "mic", recording(count, 4))
 }
 
-fn start_run(api: web.Client, filter_length: Int) -> Text {
+fn start_run(api: web.Client, filter_length: Int, delay: Int = 0) -> Text {
   body = json.object()
     .put("far_end", "far")
     .put("microphone", "mic")
     .put("filter_length", filter_length)
     .put("step_size", 0.5)
     .put("double_talk_threshold", 0.5)
+    .put("delay", delay)
     .finish()
   api.post_json<Run>("/runs", body).id
 }
@@ -97,6 +98,15 @@ fn check_largest_run(api: web.Client, id: Str) {
 
   lines = download(api, id, "blocks.csv").split('\n').count() - 1
   insist(lines == 1 + summary.blocks, "the report has a row for each block")
+
+  insist(summary.strongest_lag == 0, "the echo is found where it is")
+  insist(download(api, id, "echo_path.csv").contains(",0,0.2"), "the echo path shows it")
+}
+
+fn check_longest_filter(api: web.Client, id: Str) {
+  insist(wait_for_summary(api, id).blocks == 188, "Bo's run is whole")
+  lines = download(api, id, "echo_path.csv").split('\n').count() - 1
+  insist(lines == 1 + longest_filter, "the echo path has a row for each tap")
 }
 
 fn main() {
@@ -108,7 +118,7 @@ fn main() {
   // Each of Ann's would take many minutes, and Bo doesn't wait for them.
   var slow_runs = List<Text>()
   for _ in 0..6 { slow_runs.push(start_run(ann, longest_filter)) }
-  insist(wait_for_summary(bo, start_run(bo, longest_filter)).blocks == 188, "Bo's run is whole")
+  check_longest_filter(bo, start_run(bo, longest_filter))
 
   // Deleting them stops them, or her next run would have to wait.
   for id in slow_runs {
@@ -118,7 +128,7 @@ fn main() {
   check_largest_run(ann, start_run(ann, 16))
 
   // A run that's cut short is done again.
-  interrupted = start_run(ann, 16)
+  interrupted = start_run(ann, 16, delay: -8)
   _ = exec.stop(server, :kill, 0s)
   server = start()
   check_largest_run(ann, interrupted)
