@@ -1,9 +1,12 @@
 # Notes
 
 ## Open questions
-- **What if a run that was pending before echo paths were kept has no room for one?** It has to
-  finish with an echo path, and that counts against the quota. Here the quota wins, so the run fails
-  with `over_quota`, as a new one would. An echo path takes a few bytes a tap.
+- **Should the coefficients fade during double-talk?** The ticket for `leakage` has them fade after
+  every sample, but SPEC.md and rule 4 keep them unchanged in a flagged block. Here the rule wins, so
+  they don't fade in a flagged block, including a held one. They do in every other, even a silent one.
+- **Should `step_size` + `leakage` over 2 be refused?** The filter can then grow without bound, until
+  no echo path can show it. That depends on the recordings, and the ticket allows those settings. So
+  here the run is accepted, and fails with `diverged` if it does.
 
 ## Rules that must always hold
 1. My two recordings are accepted only if they have the same sample rate, and each has as many
@@ -11,7 +14,7 @@
 2. My residual has exactly as many samples as my microphone recording.
 3. A residual sample is rounded, and one that's too loud is clamped to 16 bits and never wrapped.
 4. The filter's coefficients don't change in a block that's flagged as double-talk. That's each block
-   where a talker is detected, and the `hangover_blocks` after it.
+   where a talker is detected, and the `hangover_blocks` after it. Leakage is no exception.
 5. A block whose microphone is silent has an undefined enhancement, and no block has an infinite one.
 6. A run that was accepted isn't lost, even in a crash, and I never get half of its results.
 7. Nobody else can see or change my recordings and runs.
@@ -19,6 +22,8 @@
    ended.
 9. Without `regularization`, `noise_floor`, `hangover_blocks` and `delay`, my residual, flags and
    ERLE are exactly as they were before those settings, and no slower.
+10. Without `leakage`, or with 0, my results are exactly as they were before it, and no slower.
+11. With leakage, a long silence doesn't make my run slower than sound would.
 
 ## Other rules
 - Anyone who can reach the server may sign up. A recording or a run is private to its engineer. The
@@ -39,8 +44,10 @@
 - Halves round away from zero, in a residual and in an echo path. The filter adapts to the error
   before it's rounded or clamped.
 - A setting that's left out has its default, and one that's null gets 400.
-- A run that was stored before the four optional settings shows their defaults. If it was done by
-  then, no block of it is held, its `strongest_lag` is null and its echo path gets 409 `no_echo_path`.
+- A run that was stored before a setting was added shows its default. If it was done before echo
+  paths were kept, no block of it is held, its `strongest_lag` is null and its echo path gets 409
+  `no_echo_path`. If it was pending then, and there's no room for its echo path, it fails with
+  `over_quota`.
 - Up to four runs go at a time, at most two of them for one engineer, and waiting engineers take
   turns. The last place is kept for an engineer who has no run going. A run that's interrupted by a
   restart begins again.
