@@ -1,8 +1,8 @@
-// Starts the server on data from before runs had optional settings or an echo path.
+// Starts the server on data from earlier releases.
 //
-// old_data/ is the data folder that that server left in a scene, without the zeros that it sets
-// aside for later writes. Ann has two runs of `scenes.usual` over the same three blocks, with a
-// talker in the second. One is done, and the server was killed while the other was pending.
+// Each folder is the one that its server left in a scene, without the zeros that it sets aside for
+// later writes. Ann has two runs with the same settings and recordings, and a talker in the second
+// block. One is done, and the server was killed while the other was pending.
 import codec
 import sha256
 import server/scenarios { TestClient }
@@ -11,15 +11,16 @@ import ./scenes { echo_path_of, log_in, usual_json, wait_for }
 
 with scenarios
 
+// This is from before runs had optional settings or an echo path. Its runs are of `scenes.usual`.
 const old_data = embed "old_data/"
 const done_run = "/runs/0668a13e09ec485ca51b5de43f4204fc"
 const pending_run = "/runs/0668a13e0b2c98bd02edb26fbf48d314"
 
-fn with_old_data(scene: fn(TestClient)) {
-  paths = old_data.map(((name, _)) => "data/{name}")
+fn with_data(folder: [(Str, [u8])], settings: [Str] = [], scene: fn(TestClient)) {
+  paths = folder.map(((name, _)) => "data/{name}")
   var files = List<(Str, [u8])>()
-  for i, (_, contents) in old_data { files.push((paths[i], contents)) }
-  scenarios.run(main.main, files: files, () => scene(log_in("ann")))
+  for i, (_, contents) in folder { files.push((paths[i], contents)) }
+  scenarios.run(main.main, settings: settings, files: files, () => scene(log_in("ann")))
 }
 
 // Expects what the old server gave for these recordings.
@@ -39,7 +40,7 @@ fn expect_old_results(client: TestClient, path: Str) {
 }
 
 test "a run that the old server finished keeps its results, and has no echo path" {
-  with_old_data(ann => {
+  with_data(old_data, ann => {
     expect_old_results(ann, done_run)
     expect ann.get(done_run).json_at("summary.strongest_lag") == "null"
     reply = ann.get("{done_run}/echo_path.csv")
@@ -49,10 +50,45 @@ test "a run that the old server finished keeps its results, and has no echo path
 }
 
 test "a run that the old server left pending gets the same results, and an echo path" {
-  with_old_data(ann => {
+  with_data(old_data, ann => {
     expect_old_results(ann, pending_run)
     rows = echo_path_of(ann, pending_run)
     expect rows.size == 8 and rows[2].starts_with("2,2,0.2") and rows[5].starts_with("5,5,-0.12")
     expect ann.get(pending_run).int_at("summary.strongest_lag") == 2
+  })
+}
+
+test "a run that the old server left pending fails if there's no room for its echo path" {
+  // That's just enough for the two recordings, and both runs' residuals and reports.
+  with_data(old_data, ["QUOTA_BYTES={4 * 1212 + 2 * 47}"], ann => {
+    expect wait_for(ann, pending_run, "failed").text_at("failure") == "over_quota"
+    expect_old_results(ann, done_run)
+  })
+}
+
+const data_before_leakage = embed "data_before_leakage/"
+
+test "runs from before leakage have the results that they had then, whether done or pending" {
+  path = each(done_run, "/runs/0668a13e0b53a8c8811620b7fbf858a2")
+  with_data(data_before_leakage, ann => {
+    shown = wait_for(ann, path, "done")
+    expect shown.json_at("settings")
+      == `{"filter_length":8,"step_size":0.5,"double_talk_threshold":0.5,`
+        + `"regularization":300,"noise_floor":60,"hangover_blocks":1,"delay":1}`
+    expect shown.json_at("summary")
+      == `{"blocks":4,"double_talk_blocks":2,"erle_db":21.51,"strongest_lag":2}`
+
+    expect codec.hex(sha256.sha256(ann.get("{path}/residual").bytes()))
+      == "1baf3b42d899665ed3c4e54cc7c863babcd72b46c41167a707f3646ffe0a5043"
+    expect ann.get("{path}/blocks.csv").body.lines()[1..] == [
+      "0,0,256,0.000000,621602243,7172051,19.38,false,false",
+      "1,256,256,0.032000,13025663898,12398077966,0.21,true,false",
+      "2,512,256,0.064000,654221846,107,67.86,true,true",
+      "3,768,132,0.096000,393019789,50,68.95,false,false",
+    ]
+    expect echo_path_of(ann, path) == [
+      "0,1,0.000007", "1,2,0.249971", "2,3,0.000005", "3,4,-0.000031", "4,5,-0.124961",
+      "5,6,-0.000022", "6,7,0.000031", "7,8,0.000001",
+    ]
   })
 }
