@@ -1,7 +1,7 @@
 // The echo canceller: a normalized least-mean-squares filter that works a block at a time.
 import math
 import ./equations {
-  Pass, adapted, energy_of, error_of, is_rounded_and_clamped, is_talker_heard, loudest,
+  Pass, adapted, energy_of, error_of, faded, is_rounded_and_clamped, is_talker_heard, loudest,
 }
 import ./report { Block }
 
@@ -28,6 +28,9 @@ pub type Hangover = Int where 0 <= it <= 10_000
 // How many samples late the far end is played. The canceller is given it already delayed.
 pub type Delay = Int where -1_000_000 <= it <= 1_000_000
 
+// The share of each coefficient that fades away after a sample, unless the filter is frozen.
+pub type Leakage = F64 where 0.0 <= it < 1.0, "must be at least 0 and below 1"
+
 // A run that was stored before a setting was added is read with its default.
 pub data Settings {
   filter_length: FilterLength,
@@ -37,6 +40,7 @@ pub data Settings {
   noise_floor: NoiseFloor = 0,
   hangover_blocks: Hangover = 0,
   delay: Delay = 0,
+  leakage: Leakage = 0.0,
 }
 
 // Both lists go from the oldest far-end sample to the newest, so the last coefficient is the one
@@ -236,6 +240,7 @@ fn subtract_echo_and_adapt(
     error = F64(heard) - estimate_echo(coefficients, recent)
     prove identical(error, pass.error(at))
     gain = settings.step_size * error / F64(energy + regularization)
+    if settings.leakage > 0.0 { fade(edit coefficients, settings.leakage) }
     if gain.abs() >= least_gain { add_scaled(edit coefficients, recent, gain) }
     prove identical(
       coefficients,
@@ -254,6 +259,18 @@ fn estimate_echo(coefficients: [F64], recent: [F64]) -> F64 {
   claim identical(result, math.dot(coefficients, recent))
 
   math.dot(coefficients, recent)
+}
+
+// A coefficient that fades to this is taken as 0, or a long silence would make it subnormal too.
+const negligible_weight = 1e-100
+
+simd fn fade(edit weights: [F64], leakage: Leakage) {
+  claim every i, weight in weights { identical(weight, faded((old weights)[i], leakage)) }
+
+  for i in 0..weights.size {
+    kept = (1.0 - leakage) * weights[i]
+    weights[i] = if kept.abs() <= negligible_weight { 0.0 } else { kept }
+  }
 }
 
 simd fn add_scaled(edit sums: [F64], values: [F64], scale: F64) {

@@ -82,6 +82,20 @@ test "muting the microphone while the far end plays doesn't slow the filter down
   expect not canceller.coefficients.any(is_subnormal)
 }
 
+test "with leakage, a long silence takes the coefficients to 0, and never slows the filter down" {
+  set_time_limit(120s)
+  (leakage, count) = each((0.01, 80_000), (0.5, 1200), (1.0 - F64.epsilon() / 2.0, 30))
+  far_end = noise(1000, 8000)
+  var canceller = after_silence(Settings { ..usual, leakage })
+  _ = canceller.residual_of(far_end, echo_of(far_end))
+  for _ in 0..count {
+    _ = canceller.process_block([0], [0])
+    expect not canceller.coefficients.any(is_subnormal)
+  }
+
+  expect canceller.coefficients.all(weight => weight == 0.0)
+}
+
 type FewTaps = Int where 1 <= it <= 4  // so that the filter settles within a passage
 type Peak = Int where 0 <= it <= 10_000
 type Heard = nothing | echo | talker | far_end_itself
@@ -101,6 +115,7 @@ test "no recording or setting slows the filter down" (
   taps: FewTaps,
   step_size: StepSize,
   regularization: Regularization,
+  leakage: Leakage,
   passages: Passages,
 ) {
   var canceller = after_silence(Settings {
@@ -108,6 +123,7 @@ test "no recording or setting slows the filter down" (
     filter_length: taps,
     step_size,
     regularization: each(1, regularization),
+    leakage: each(0.0, leakage),
   })
 
   for passage in passages {
@@ -134,6 +150,7 @@ test "it agrees with the plain canceller on any samples" (
   threshold: Threshold,
   regularization: Regularization,
   noise_floor: NoiseFloor,
+  leakage: Leakage,
   pairs: List<(i16, i16)>,
 ) {
   settings = Settings {
@@ -142,6 +159,7 @@ test "it agrees with the plain canceller on any samples" (
     double_talk_threshold: each(threshold, 1e9),
     noise_floor: each(0, noise_floor),
     regularization: each(1, regularization),
+    leakage: each(0.0, leakage),
   }
 
   (far_end, microphone) = (pairs.map(pair => pair.0), pairs.map(pair => pair.1))
@@ -159,7 +177,7 @@ test "it agrees with the plain canceller across blocks" {
 }
 
 test "it agrees with the plain canceller through double-talk" {
-  settings = Settings { ..usual, filter_length: each(7, 300) }
+  settings = Settings { ..usual, filter_length: each(7, 300), leakage: each(0.0, 0.001) }
   far_end = noise(1200, 10_000)
   microphone = with_talker(echo_of(far_end), 500, 600)
   var canceller = after_silence(settings)
@@ -191,7 +209,7 @@ test "the blocks after a talker are held, and leave the filter as it was" (
   hangover_blocks: FewBlocks,
   sounds: Sounds,
 ) {
-  settings = Settings { ..usual, hangover_blocks }
+  settings = Settings { ..usual, hangover_blocks, leakage: each(0.0, 0.01) }
   far_end = noise(sounds.size * block_size, 10_000)
   var microphone = List<i16>(), blocks = List<Processed>(), canceller = after_silence(settings)
   for index, sound in sounds {

@@ -62,7 +62,13 @@ pub spec fn error_of(heard: i16, coefficients: [F64], recent: [i16]) -> F64 {
   F64(heard) - math.dot(coefficients, recent.map(sample => F64(sample)))
 }
 
-// w + g·x, where g = μ·e / (x·x + L·R²), unless g is negligible.
+// (1 − λ)·w, or 0 if that's negligible.
+pub spec fn faded(weight: F64, leakage: F64) -> F64 {
+  if ((1.0 - leakage) * weight).abs() <= 1e-100 { 0.0 } else { (1.0 - leakage) * weight }
+}
+
+// (1 − λ)·w + g·x, where g = μ·e / (x·x + L·R²). A negligible g is skipped, and with no leakage the
+// first term is w itself, however small.
 pub spec fn adapted(heard: i16, coefficients: [F64], recent: [i16], settings: Settings) -> [F64] {
   opaque
 
@@ -72,8 +78,10 @@ pub spec fn adapted(heard: i16, coefficients: [F64], recent: [i16], settings: Se
   error = error_of(heard, coefficients, recent)
   regularization = recent.size * settings.regularization * settings.regularization
   gain = settings.step_size * error / F64(energy_of(recent) + regularization)
-  stepped = range_list(0, recent.size).map(i => coefficients[i] + gain * F64(recent[i]))
-  if gain.abs() >= 1e-100 { stepped } else { coefficients }
+  leaked = coefficients.map(weight => faded(weight, settings.leakage))
+  kept = if settings.leakage == 0.0 { coefficients } else { leaked }
+  stepped = range_list(0, recent.size).map(i => kept[i] + gain * F64(recent[i]))
+  if gain.abs() >= 1e-100 { stepped } else { kept }
 }
 
 // Whether `sample` is `value` rounded, or the nearest end of the 16-bit range if it's outside that.

@@ -10,7 +10,7 @@ import server/sheets
 import server/verbs { Verbs }
 import ./access { Viewer }
 import ./canceller {
-  Delay, FilterLength, Hangover, NoiseFloor, Regularization, Settings, StepSize, Threshold,
+  Delay, FilterLength, Hangover, Leakage, NoiseFloor, Regularization, Settings, StepSize, Threshold,
 }
 import ./echo_path { EchoPath }
 import ./paging { PageQuery }
@@ -73,6 +73,7 @@ data NewRun is Json {
   noise_floor: NoiseFloor = 0,
   hangover_blocks: Hangover = 0,
   delay: Delay = 0,
+  leakage: Leakage = 0.0,
 }
 
 fn create(caller: SignedIn<Text>, request: Request, new: NewRun) -> Response {
@@ -84,6 +85,7 @@ fn create(caller: SignedIn<Text>, request: Request, new: NewRun) -> Response {
     noise_floor: new.noise_floor,
     hangover_blocks: new.hangover_blocks,
     delay: new.delay,
+    leakage: new.leakage,
   }
 
   database.write(request, caller, (state, tx) => {

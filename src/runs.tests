@@ -22,8 +22,8 @@ test "a run shows what it was asked to do, until it's deleted" {
 
 test "each optional setting may be at either end of its range" {
   optional = each(
-    `"regularization":1,"noise_floor":0,"hangover_blocks":0,"delay":-1000000`,
-    `"regularization":32767,"noise_floor":32767,"hangover_blocks":10000,"delay":1000000`,
+    `"regularization":1,"noise_floor":0,"hangover_blocks":0,"delay":-1000000,"leakage":0`,
+    `"regularization":32767,"noise_floor":32767,"hangover_blocks":10000,"delay":1000000,"leakage":0.999`,
   )
 
   scenarios.run(main.main, () => {
@@ -68,6 +68,10 @@ test "a setting that's out of range, or an unknown recording, is refused by name
       ("hangover_blocks", run_body("far", "mic", optional: `"hangover_blocks": 1.5`)),
       ("delay", run_body("far", "mic", optional: `"delay": 1000001`)),
       ("delay", run_body("far", "mic", optional: `"delay": -1000001`)),
+      ("leakage", run_body("far", "mic", optional: `"leakage": -0.1`)),
+      ("leakage", run_body("far", "mic", optional: `"leakage": 1`)),
+      ("leakage", run_body("far", "mic", optional: `"leakage": "0.1"`)),
+      ("leakage", run_body("far", "mic", optional: `"leakage": null`)),
     ]
 
     for (field, body) in refused {

@@ -58,15 +58,16 @@ pub const usual = Settings { filter_length: 8, step_size: 0.5, double_talk_thres
 
 // How a run shows those.
 pub const usual_json = `{"filter_length":8,"step_size":0.5,"double_talk_threshold":0.5,`
-  + `"regularization":1,"noise_floor":0,"hangover_blocks":0,"delay":0}`
+  + `"regularization":1,"noise_floor":0,"hangover_blocks":0,"delay":0,"leakage":0}`
 
 // Each one's name, its value and its default.
-fn optional_settings(settings: Settings) -> List<(Text, Int, Int)> {
+fn optional_settings(settings: Settings) -> List<(Text, Text, Text)> {
   [
-    ("regularization", settings.regularization, 1),
-    ("noise_floor", settings.noise_floor, 0),
-    ("hangover_blocks", settings.hangover_blocks, 0),
-    ("delay", settings.delay, 0),
+    ("regularization", "{settings.regularization}", "1"),
+    ("noise_floor", "{settings.noise_floor}", "0"),
+    ("hangover_blocks", "{settings.hangover_blocks}", "0"),
+    ("delay", "{settings.delay}", "0"),
+    ("leakage", "{settings.leakage}", "0"),
   ]
 }
 

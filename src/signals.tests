@@ -81,7 +81,8 @@ pub fn plain_run(settings: Settings, far_end: [i16], microphone: [i16]) -> Plain
     residual.push(error.clamp(-32_768.0, 32_767.0))
     if flags[n / 256] { continue }
     for k in 0..taps {
-      weights[k] += settings.step_size * error * inputs[k] / energy
+      step = settings.step_size * error * inputs[k] / energy
+      weights[k] = (1.0 - settings.leakage) * weights[k] + step
     }
   }
 

@@ -74,7 +74,7 @@ test "runs from before leakage have the results that they had then, whether done
     shown = wait_for(ann, path, "done")
     expect shown.json_at("settings")
       == `{"filter_length":8,"step_size":0.5,"double_talk_threshold":0.5,`
-        + `"regularization":300,"noise_floor":60,"hangover_blocks":1,"delay":1}`
+        + `"regularization":300,"noise_floor":60,"hangover_blocks":1,"delay":1,"leakage":0}`
     expect shown.json_at("summary")
       == `{"blocks":4,"double_talk_blocks":2,"erle_db":21.51,"strongest_lag":2}`
 

@@ -213,11 +213,19 @@ test "a delay moves the far end, whatever part of it the microphone then meets" 
   })
 }
 
-test "all four optional settings carry on from one stretch to the next" {
+test "the optional settings carry on from one stretch to the next" {
   set_time_limit(120s)
-  delay = each(-300, 300)
+  (delay, leakage) = each((-300, 0.0), (300, 0.0), (300, 0.001))
   scenarios.run(main.main, () => {
-    settings = Settings { ..usual, regularization: 300, noise_floor: 60, hangover_blocks: 2, delay }
+    settings = Settings {
+      ..usual,
+      regularization: 300,
+      noise_floor: 60,
+      hangover_blocks: 2,
+      delay,
+      leakage,
+    }
+
     far_end = noise(stretch_size + 1100, 10_000)
     echo = late_echo_of(far_end, delay + 3)
     microphone = with_talker(echo, stretch_size - 300, stretch_size - 290)
