@@ -86,18 +86,26 @@ pub spec fn Canceller.has_reached(self, pass: Pass, n: Int) -> Bool {
 
 pub data Output { residual: List<i16> = [], blocks: List<Block> = [] }
 
+// The filter has grown too large to give results. That takes a step size and a leakage that add up
+// to over 2.
+pub data Diverged {}
+
+// A sample can at most double the filter, so from here a block can't overflow a float.
+const largest_weight = 1e200
+
 // Processes the recordings' next stretch. Each but the last should be a whole number of blocks.
 pub fn Canceller.process(edit self, far_end: [i16], microphone: [i16]) -> Output {
   require far_end.size == microphone.size
   spec pass = (old self).pass_over(far_end, microphone)
-  claim result.residual.size == microphone.size
-  claim result.blocks.size == microphone.size.ceil_div(256)
-  claim if result.blocks.all(block => block.is_double_talk) {
+  claim if succeeds { result.residual.size == microphone.size }
+  claim if succeeds { result.blocks.size == microphone.size.ceil_div(256) }
+  claim if succeeds and result.blocks.all(block => block.is_double_talk) {
     identical(@coefficients, old @coefficients)
   }
 
-  claim pass.has_output(result.residual, result.blocks)
-  claim @has_reached(pass, microphone.size)
+  claim if succeeds { pass.has_output(result.residual, result.blocks) }
+  claim if succeeds { @has_reached(pass, microphone.size) }
+  claim if fails { pass.settings.leakage > 0.0 and pass.runs_away() }
 
   var output = Output {}
   for index in 0..microphone.size.ceil_div(block_size) {
@@ -116,6 +124,9 @@ pub fn Canceller.process(edit self, far_end: [i16], microphone: [i16]) -> Output
     proof equations.stretches_join(pass, output.residual, output.blocks, residual, [block])
     output.blocks.push(block)
     output.residual.extend(residual)
+    if @settings.leakage > 0.0 and not @coefficients.all(weight => weight.abs() <= largest_weight) {
+      fail Diverged {}
+    }
   }
 
   output

@@ -71,6 +71,27 @@ test "the coefficients stay finite with the largest step and a microphone that's
   expect canceller.coefficients.all(weight => weight.abs() <= 20_000.0 * 32_768.0)
 }
 
+test "the filter stays within the same bound if the step size and the leakage add up to 2" {
+  (step_size, leakage) = each((1.999, 0.001), (1.5, 0.5), (1.001, 0.999))
+  settings = Settings { ..never_frozen, filter_length: each(1, 2, 64), step_size, leakage }
+  far_end = each(noise(20_000, 32_767), List.filled(20_000, i16(32_767)))
+  microphone = List.filled_by(20_000, n => if n % 2 == 0 { i16(32_767) } else { -32_768 })
+  var canceller = after_silence(settings)
+  _ = canceller.residual_of(far_end, microphone)
+  expect canceller.coefficients.all(weight => weight.abs() <= 20_000.0 * 32_768.0)
+}
+
+test "a filter that grows as fast as any can is stopped before an error overflows" {
+  filter_length = each(1, 2, 300)
+  settings = Settings { ..never_frozen, filter_length, step_size: 1.999_999, leakage: 0.999_999 }
+  var canceller = after_silence(settings)
+
+  // The silence moves the blocks' ends to different stages of the growth.
+  loud = silence(32 * each(0..8)) + List.filled(2000, i16(32_767))
+  expect canceller.process(loud, loud) fails Diverged {}
+  expect canceller.coefficients.sum(weight => weight.abs() * 32_768.0).is_finite()
+}
+
 // A processor takes many times longer over a float that's this close to 0.
 fn is_subnormal(value: F64) -> Bool { 0.0 < value.abs() < F64.smallest_normal() }
 

@@ -1,7 +1,7 @@
 // The filter that a run ended with, which is its estimate of the room's echo.
 import bytes { Bytes }
 import csv
-import ./canceller { Delay }
+import ./canceller { Delay, Diverged }
 
 // A Decimal has no −0.
 pub type Coefficient = Decimal(6)
@@ -18,15 +18,16 @@ pub spec fn EchoPath.shows(self, weights: [F64]) -> Bool {
 }
 
 pub fn EchoPath.of(weights: [F64], delay: Delay) -> EchoPath {
-  claim result.shows(weights) and result.delay == delay
+  claim if succeeds { result.shows(weights) and result.delay == delay }
+  claim fails == weights.any(weight => Coefficient.from_float(weight, :half_up) is none)
 
   EchoPath { delay, coefficients: weights.reversed().map(to_coefficient) }
 }
 
-// A sample can move a weight by at most 2^15, and a run has at most 2^26 samples, so a weight is
-// within a quarter of a Coefficient's range.
+// If μ + λ is at most 2, a sample can lengthen the filter by at most 2^15. A run has at most 2^26
+// samples, so a weight is then within a quarter of a Coefficient's range.
 fn to_coefficient(weight: F64) -> Coefficient {
-  Coefficient.from_float(weight, :half_up) else panic("a weight is finite and within 2^41")
+  Coefficient.from_float(weight, :half_up) else fail Diverged {}
 }
 
 // Whether no coefficient is further from 0 than this tap's, and no earlier one is as far.

@@ -14,6 +14,11 @@ test "a weight that rounds to 0 has no sign" {
   expect shown(each(0.0, -0.0, -0.000_000_4, -1e-20, -1e-100, -5e-324)) == "0.000000"
 }
 
+test "a weight that can't be shown is from a filter that diverged" {
+  expect shown(-9.2e12) == "-9200000000000.000000"
+  expect EchoPath.of([0.5, each(9.3e12, -9.3e12, 1e200)], 0) fails Diverged {}
+}
+
 type Weight = F64 where -2_199_023_255_552.0 <= it <= 2_199_023_255_552.0
 
 test "any weight that a run can reach is shown to within half a millionth" (weight: Weight) {

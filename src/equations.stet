@@ -144,6 +144,11 @@ pub spec fn Pass.coefficients(self, n: Int) -> [F64] {
   adapted(@microphone[n - 1], before, @played(n - 1, n), @settings)
 }
 
+// Whether a coefficient is ever beyond ±10^200.
+pub spec fn Pass.runs_away(self) -> Bool {
+  any n in 0..=@microphone.size { not @coefficients(n).all(weight => weight.abs() <= 1e200) }
+}
+
 // Sample n of the residual, before it's rounded and clamped.
 pub spec fn Pass.error(self, n: Int) -> F64 {
   require 0 <= n < @microphone.size

@@ -31,7 +31,7 @@ pub data Results {
   echo_path: File? = none,
 }
 
-pub type Failure = over_quota | server_error
+pub type Failure = over_quota | server_error | diverged
 
 // A pending run holds its inputs' files, so deleting a recording can't spoil it.
 pub type Progress = pending(Inputs) | done(Results) | failed(Failure)

@@ -11,7 +11,7 @@ import server/private_rows { Private }
 import server/rules
 import server/saved_state { Operator, Tx }
 import ./access
-import ./canceller { Canceller, Output, Settings }
+import ./canceller { Canceller, Diverged, Output, Settings }
 import ./echo_path { EchoPath }
 import ./equations { Pass }
 import ./pcm { samples_in }
@@ -68,8 +68,16 @@ fn try_run(operator: Operator, job: jobs.Job<RunKey>) {
   // The queue wouldn't tell the run if it gave up, and a try that panics can't catch that.
   if job.earlier_tries >= max_tries { return give_up(operator, key, :server_error) }
 
-  outcome = cancel_echo(inputs, wanted.settings, () => viewer.run(database.state(), key.id) is none)
-    else return
+  // A filter that diverges would do so on every try.
+  finished = cancel_echo(
+    inputs,
+    wanted.settings,
+    () => viewer.run(database.state(), key.id) is none,
+  ) catch Diverged { .. } {
+    return give_up(operator, key, :diverged)
+  }
+
+  outcome = finished else return
   save(operator, key, outcome) catch error.Error { code: "over_quota", .. } {
     give_up(operator, key, :over_quota)
   }

@@ -345,6 +345,36 @@ test "a run fails if there's room for all but its echo path" {
   })
 }
 
+// Over a steady far end, each sample multiplies the coefficient by about 1 - 0.5 - 1.9.
+const unstable = Settings { ..usual, filter_length: 1, step_size: 1.9, leakage: 0.5 }
+
+test "a run whose filter diverges fails at once, and has no results" {
+  // The coefficient ends too large for an echo path, or would overflow a float.
+  count = each(200, 3000)
+  scenarios.run(main.main, () => {
+    (far_end, microphone) = (List.filled(count, i16(1000)), List.filled(count, i16(400)))
+    ann = ann_with(far_end, microphone)
+    path = start_run(ann, unstable)
+    wait(1s)
+    expect ann.get(path).text_at("failure") == "diverged"
+    for part in ["residual", "blocks.csv", "echo_path.csv"] {
+      expect ann.get("{path}/{part}").text_at("error") == "not_done"
+    }
+
+    expect file_names().size == 2
+    expect_results(ann, start_run(ann), far_end, microphone)
+  })
+}
+
+test "a filter that grows and then fades again gives its results" {
+  scenarios.run(main.main, () => {
+    far_end = List.filled(600, i16(1000)) + silence(400) + [1000]
+    microphone = late_echo_of(far_end, 0)
+    ann = ann_with(far_end, microphone)
+    expect_results(ann, start_run(ann, unstable), far_end, microphone, unstable)
+  })
+}
+
 // Starts a run whose results can't be saved, since the disk fills up first.
 fn start_stuck_run(client: TestClient) -> Text {
   set_disk_fault(:slow(2s))
