@@ -37,15 +37,20 @@ fn join(name: Str) -> web.Client {
   api
 }
 
+fn header(count: Size) -> List<u8> {
+  var bytes = copy "ECB1".bytes
+  bytes.put_le32(48_000)
+  bytes.put_le32(u32(count))
+  bytes
+}
+
 // Repeats the same 1,024 samples of noise, divided by `attenuation`.
 fn recording(count: Size, attenuation: Int) -> List<u8> {
-  var rng = random.new(1), period = List<u8>(), file = copy "ECB1".bytes
+  var rng = random.new(1), period = List<u8>(), file = header(count)
   for _ in 0..1024 {
     period.put_le16(u16.wrap((rng.below(20_001) - 10_000) / attenuation))
   }
 
-  file.put_le32(48_000)
-  file.put_le32(u32(count))
   for _ in 0..count.ceil_div(1024) { file.extend(period) }
   file.truncate(12 + 2 * count)
   file
@@ -61,7 +66,7 @@ fn upload_pair(api: web.Client, count: Size) {
   upload(api, "mic", recording(count, 4))
 }
 
-fn start_run(api: web.Client, filter_length: Int, delay: Int = 0) -> Text {
+fn start_run(api: web.Client, filter_length: Int, delay: Int = 0, leakage: F64 = 0.0) -> Text {
   body = json.object()
     .put("far_end", "far")
     .put("microphone", "mic")
@@ -69,6 +74,7 @@ fn start_run(api: web.Client, filter_length: Int, delay: Int = 0) -> Text {
     .put("step_size", 0.5)
     .put("double_talk_threshold", 0.5)
     .put("delay", delay)
+    .put("leakage", leakage)
     .finish()
   api.post_json<Run>("/runs", body).id
 }
@@ -109,6 +115,23 @@ fn check_longest_filter(api: web.Client, id: Str) {
   insist(lines == 1 + longest_filter, "the echo path has a row for each tap")
 }
 
+// Times a leaky run over 400,000 samples, which are noise and its echo until `silent_from`.
+fn time_leaky_run(api: web.Client, silent_from: Int) -> Duration {
+  var rng = random.new(1), far_end = header(400_000), microphone = header(400_000)
+  for n in 0..400_000 {
+    sample = if n < silent_from { rng.below(16_001) - 8000 } else { 0 }
+    far_end.put_le16(u16.wrap(sample))
+    microphone.put_le16(u16.wrap((sample + 2 * sample.sign()) / 4))
+  }
+
+  upload(api, "far", far_end)
+  upload(api, "mic", microphone)
+  started = Clock.monotonic()
+  summary = wait_for_summary(api, start_run(api, 4096, leakage: 0.01))
+  insist(summary.double_talk_blocks == 0, "the filter is never frozen")
+  Clock.monotonic() - started
+}
+
 fn main() {
   var server = start()
   (ann, bo) = (join("ann"), join("bo"))
@@ -128,10 +151,15 @@ fn main() {
   check_largest_run(ann, start_run(ann, 16))
 
   // A run that's cut short is done again.
-  interrupted = start_run(ann, 16, delay: -8)
+  interrupted = start_run(ann, 16, delay: -8, leakage: 0.000_01)
   _ = exec.stop(server, :kill, 0s)
   server = start()
   check_largest_run(ann, interrupted)
+
+  // Subnormal coefficients would take many times longer. The margin is for a busy machine.
+  with_sound = time_leaky_run(join("cy"), silent_from: 400_000)
+  with_silence = time_leaky_run(join("di"), silent_from: 10_000)
+  insist(with_silence < with_sound * 2, "a long silence doesn't slow a leaky run down")
 
   // A run doesn't hold up a shutdown. On Windows, :term is a kill.
   _ = start_run(ann, longest_filter)
