@@ -278,6 +278,9 @@ const negligible_weight = 1e-100
 simd fn fade(edit weights: [F64], leakage: Leakage) {
   claim every i, weight in weights { identical(weight, faded((old weights)[i], leakage)) }
 
+  // Whatever the leakage is, it leaves no coefficient that's slow to use.
+  claim every weight in weights { not (0.0 < weight.abs() < F64.smallest_normal()) }
+
   for i in 0..weights.size {
     kept = (1.0 - leakage) * weights[i]
     weights[i] = if kept.abs() <= negligible_weight { 0.0 } else { kept }
