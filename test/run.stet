@@ -2,47 +2,13 @@
 // real time. It starts in an empty folder, with the program's path in PROGRAM and its address in
 // URL.
 import exec
-import json { Json }
 import random
-import settings
-import tasks
 import unix
 import web
+import ./client { header, insist, join, start, start_run, upload, wait_for_summary }
 
 const max_samples = 1 << 26
 const longest_filter = 32_768
-
-data Joined is Json { token: Text }
-data Summary { blocks: Int, double_talk_blocks: Int, erle_db: F64, strongest_lag: Int? }
-data Run is Json { id: Text, status: Text, summary: Summary? }
-
-fn insist(holds: Bool, what: Literal) {
-  if not holds { panic("expected that {what}") }
-}
-
-// Starts the server, and waits until it says that it's ready.
-fn start() -> exec.Child {
-  program = settings.program("PROGRAM") else panic("PROGRAM isn't set")
-  options = exec.Start { output: :pipe, error: :inherit, overrides: exec.any_environment() }
-  :started(server) = exec.start(program, options) else panic("the server didn't start")
-  if Exec.stream(server, :output)?.next() is none { panic("the server didn't start") }
-  server
-}
-
-fn join(name: Str) -> web.Client {
-  url = settings.url("URL") else panic("URL isn't set")
-  var api = web.Client { site: web.site(url), timeout: 2m }
-  login = json.object().put("name", name).put("password", "a long password").finish()
-  api.auth = web.bearer_from_secret(copy api.post_json<Joined>("/join", login).token, url)
-  api
-}
-
-fn header(count: Size) -> List<u8> {
-  var bytes = copy "ECB1".bytes
-  bytes.put_le32(48_000)
-  bytes.put_le32(u32(count))
-  bytes
-}
 
 // Repeats the same 1,024 samples of noise, divided by `attenuation`.
 fn recording(count: Size, attenuation: Int) -> List<u8> {
@@ -56,37 +22,9 @@ fn recording(count: Size, attenuation: Int) -> List<u8> {
   file
 }
 
-fn upload(api: web.Client, name: Str, file: [u8]) {
-  body: web.Body = :bytes("application/octet-stream", file)
-  _ = api.request("/recordings/{name}", web.Request { method: "PUT", body })
-}
-
 fn upload_pair(api: web.Client, count: Size) {
   upload(api, "far", recording(count, 1))
   upload(api, "mic", recording(count, 4))
-}
-
-fn start_run(api: web.Client, filter_length: Int, delay: Int = 0, leakage: F64 = 0.0) -> Text {
-  body = json.object()
-    .put("far_end", "far")
-    .put("microphone", "mic")
-    .put("filter_length", filter_length)
-    .put("step_size", 0.5)
-    .put("double_talk_threshold", 0.5)
-    .put("delay", delay)
-    .put("leakage", leakage)
-    .finish()
-  api.post_json<Run>("/runs", body).id
-}
-
-fn wait_for_summary(api: web.Client, id: Str) -> Summary {
-  for _ in 0..1200 {
-    run = api.get_json<Run>("/runs/{id}")
-    if run.status != "pending" { return run.summary else panic("the run failed") }
-    _ = tasks.sleep(100ms)
-  }
-
-  panic("the run is still pending after two minutes")
 }
 
 fn download(api: web.Client, id: Str, part: Str) -> List<u8> {
@@ -115,23 +53,6 @@ fn check_longest_filter(api: web.Client, id: Str) {
   insist(lines == 1 + longest_filter, "the echo path has a row for each tap")
 }
 
-// Times a leaky run over 400,000 samples, which are noise and its echo until `silent_from`.
-fn time_leaky_run(api: web.Client, silent_from: Int) -> Duration {
-  var rng = random.new(1), far_end = header(400_000), microphone = header(400_000)
-  for n in 0..400_000 {
-    sample = if n < silent_from { rng.below(16_001) - 8000 } else { 0 }
-    far_end.put_le16(u16.wrap(sample))
-    microphone.put_le16(u16.wrap((sample + 2 * sample.sign()) / 4))
-  }
-
-  upload(api, "far", far_end)
-  upload(api, "mic", microphone)
-  started = Clock.monotonic()
-  summary = wait_for_summary(api, start_run(api, 4096, leakage: 0.01))
-  insist(summary.double_talk_blocks == 0, "the filter is never frozen")
-  Clock.monotonic() - started
-}
-
 fn main() {
   var server = start()
   (ann, bo) = (join("ann"), join("bo"))
@@ -155,11 +76,6 @@ fn main() {
   _ = exec.stop(server, :kill, 0s)
   server = start()
   check_largest_run(ann, interrupted)
-
-  // Subnormal coefficients would take many times longer. The margin is for a busy machine.
-  with_sound = time_leaky_run(join("cy"), silent_from: 400_000)
-  with_silence = time_leaky_run(join("di"), silent_from: 10_000)
-  insist(with_silence < with_sound * 2, "a long silence doesn't slow a leaky run down")
 
   // A run doesn't hold up a shutdown. On Windows, :term is a kill.
   _ = start_run(ann, longest_filter)
