@@ -52,7 +52,8 @@
   turns. The last place is kept for an engineer who has no run going. A run that's interrupted by a
   restart begins again.
 - Turns are by whole runs, so a short run doesn't overtake long ones. If three engineers' runs take
-  all four places, a fourth waits for one to end, which for the largest is 10 to 25 minutes.
+  all four places, a fourth waits for one to end, which for the largest is 10 to 25 minutes, or
+  half as long again with leakage.
 - Deleting a recording doesn't affect its runs. A pending run keeps the file, which counts against
   the quota until that run ends.
 - A run fails with `over_quota` if its residual, report and echo path don't fit the quota. It's

@@ -12,7 +12,7 @@ path that the filter learned.
 It listens on `HOST` (127.0.0.1) and `PORT` (8080), and keeps its data in the folder `DATA` (data).
 Each engineer may store `QUOTA_BYTES` (1 GiB) of recordings and results. Allow 1 GB of memory
 for four of the largest runs at once. At 48 kHz, a run with the longest filter can take about as
-long as its recording lasts.
+long as its recording lasts, or half as long again with leakage.
 
 This makes two seconds of noise and its echo, with a tone for a near-end talker in the middle:
 
@@ -55,6 +55,15 @@ it frozen between a talker's syllables. 16 blocks are about a quarter of a secon
 
 If hiss is flagged in the far end's pauses, add `"noise_floor": 60`, or just over your hiss's peak.
 That protects a talker's onset less.
+
+### Leakage
+
+Firmware often lets the coefficients fade toward 0, so that a wrong one can't linger while the far
+end does nothing to correct it. To try that, start with `"leakage": 0.00001`. In a model of a call at
+16 kHz, that cost under 1 dB of cancellation, and 0.0001 cost about 6 dB.
+
+Keep `step_size` + `leakage` at 2 or less. Above that, the filter can grow without bound, and the run
+may fail with `diverged`.
 
 ### Finding the delay
 
@@ -112,21 +121,24 @@ have 2^26 samples, which is 23 minutes at 48 kHz.
 | `noise_floor`, F | 0 to 32,767 | 0 |
 | `hangover_blocks`, H | 0 to 10,000 | 0 |
 | `delay`, D | −1,000,000 to 1,000,000 samples | 0 |
+| `leakage`, λ | At least 0 and below 1 | 0 |
 
-All but μ and T are whole numbers. A bad one gets 400, with its name in `field`.
+All but μ, T and λ are whole numbers. A bad one gets 400, with its name in `field`.
 
 The far end is delayed first, for both the filter and the detector: the microphone's sample n goes
 with the far end's sample n − D. Only samples outside the far-end recording are silent.
 
 With x the last L far-end samples and d the microphone's, the residual is e = d − w·x. The
-coefficients w start at 0, and after each sample gain g·x, where g = μ·e / (x·x + L·R²). A g that's
-within 10^-100 of 0 is skipped, since floats that get much smaller are slow.
+coefficients w start at 0, and after each sample become (1 − λ)·w + g·x, where
+g = μ·e / (x·x + L·R²). Floats that get very small are slow, so a g that's within 10^-100 of 0 is
+skipped, and a coefficient that fades that far is taken as 0. The fading goes on when g is skipped,
+as in a silence.
 
 A block is 256 samples, and the last may be shorter. A talker is detected in it if the microphone's
 peak in it is over F, and over T times the far end's peak in it and the L − 1 samples before
 (Geigel's detector). That block and the H after it are flagged as double-talk, and one that's flagged
 without a detection of its own is *held*. The echo is still subtracted in a flagged block, but w
-doesn't change.
+doesn't change, and doesn't fade.
 
 blocks.csv has `block`, `first_sample`, `sample_count`, `start_seconds`, `microphone_energy`,
 `residual_energy`, `erle_db`, `double_talk` and `held`. An energy is a sum of squared samples, as
@@ -138,6 +150,9 @@ echo_path.csv has w as it stood after the last sample, in L rows of `tap`, `lag`
 Tap 0 weighs the newest far-end sample, a lag is tap + D, and a coefficient has six decimal places.
 The summary's `strongest_lag` is the lag whose coefficient, as shown, is furthest from 0. It's the
 lowest on a tie, and null if all show 0.
+
+A run fails with `diverged`, and has no results, if a coefficient is beyond ±10^200 at the end of a
+block, or ends too large for the echo path, which shows up to about ±9.2·10^12.
 
 ## What's proved, and what's tested
 
@@ -158,8 +173,10 @@ Proved:
 - **Double-talk.** A block is flagged in the report exactly when a talker is detected in it or in one
   of the H blocks before it, and is held exactly when it's flagged with no detection of its own. The
   coefficients never change in a block with a detection, nor in the H after it. A silent block is
-  flagged only if it's held. This holds for any filter and any length of recording. The proof
+  flagged only if it's held. This holds for any filter, leakage and length of recording. The proof
   compares floats, so that a peak of exactly T times the far end's isn't flagged is only tested.
+- **Leakage.** The equations for the residual and the echo path include the fading, and with a λ of 0
+  they leave it out. Fading never leaves a coefficient subnormal, which is the slow kind of float.
 - **The echo path** that's made for a run is the w of the same equations that give its residual,
   after the last sample, as Stet's `Decimal` rounds it to six places. It's handed over to be stored
   together with the residual and the report, and finishing a run always gives it an echo path file.
@@ -188,9 +205,10 @@ Only tested:
 - That a run's residual, report, echo path and summary are then attached to it, each in its place,
   and that the summary is of that report's blocks and that echo path.
 - That a coefficient is shown to the nearest millionth, and never as −0.
-- That runs stored before the optional settings still open, and that with the defaults a run has the
-  results that it had then. src/upgrade.tests tries one done run and one pending run. That it's no
-  slower was only measured by hand.
+- That runs stored before the optional settings, or before leakage, still open, and that with the
+  defaults a run has the results that it had then. src/upgrade.tests tries a done run and a pending
+  run from each. That it's no slower was only measured by hand.
+- That a run fails with `diverged` just when it should, and never if μ + λ is at most 2.
 - That a file reads back as it was stored, and that each download sends the right one.
 - That the equations cancel an echo, and agree with the plain version in src/signals.tests.
 - That no recording or setting makes the coefficients small enough to slow a run down.
@@ -200,3 +218,5 @@ Only tested:
 - That no route, including the lists and the quota, shows anything of one engineer's to another.
 - On the built server, by test/run.stet: the largest recording, the longest echo path, and that one
   engineer's backlog doesn't hold up another.
+- On the built server, by test/silence.stet: that a leaky run through a long silence takes under twice
+  as long as one through sound. By hand, it took less time.
