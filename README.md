@@ -156,44 +156,42 @@ block, or ends too large for the echo path, which shows up to about ±9.2·10^12
 
 ## What's proved, and what's tested
 
-The proofs trust Stet's libraries, and say nothing of a call that panics or never ends. They stop at
-the files: they cover the bytes that we hand over to be stored, and take those that we read as given.
-They also start from the run as it's stored, and not from your request.
+The proofs about a run's results hold if it gets any. They start from its stored settings and the
+samples that are read for it, and end with the results that are handed over to be stored. Getting
+from your request to there, and from there to your download, is only tested. All of the proofs trust
+Stet's libraries, and say nothing of a call that panics or never ends.
 
 Proved:
 - **Uploads.** A recording's stored rate and count are those in its file's first twelve bytes, and
-  the file is as long as that count says. Those two checks refuse nothing else. Two of an engineer's
-  recordings can be a run's inputs if, and only if, their rates agree.
-- **The residual** that's made for a run comes from that run's recordings and settings. Its file
-  begins with the microphone's rate and count, which are also what's stored beside it, and it has
-  that many samples. Each is the e of the equations above, with the far end delayed by D, and is
-  rounded, or clamped if it's out of range.
-  src/equations.stet has those equations in 64-bit floats, and leaves w·x to `math.dot`. That e is
-  always a number, and never NaN, is only tested.
+  the file is as long as that count says. Two of your recordings can be a run's inputs if, and only
+  if, their rates agree.
+- **The residual** comes from its run's recordings and settings. It has the microphone's rate, and as
+  many samples. Each is the e of the equations above, including the delay and the leakage, and is
+  rounded, or clamped if it's out of range. src/equations.stet has those equations in 64-bit floats.
+  It's only tested that e is never NaN.
 - **Double-talk.** A block is flagged in the report exactly when a talker is detected in it or in one
   of the H blocks before it, and is held exactly when it's flagged with no detection of its own. The
   coefficients never change in a block with a detection, nor in the H after it. A silent block is
-  flagged only if it's held. This holds for any filter, leakage and length of recording. The proof
-  compares floats, so that a peak of exactly T times the far end's isn't flagged is only tested.
-- **Leakage.** The equations for the residual and the echo path include the fading, and with a λ of 0
-  they leave it out. Fading never leaves a coefficient subnormal, which is the slow kind of float.
-- **The echo path** that's made for a run is the w of the same equations that give its residual,
-  after the last sample, as Stet's `Decimal` rounds it to six places. It's handed over to be stored
-  together with the residual and the report, and finishing a run always gives it an echo path file.
-  An echo path's CSV has a row for each tap, in order, with its lag and coefficient. Its strongest
-  lag is as defined above, including ties and null.
+  flagged only if it's held. The proof compares floats, so the tie is only tested: a peak of exactly
+  T times the far end's isn't a talker.
+- **Leakage.** The coefficients fade after each sample, except in a flagged block, and never with a λ
+  of 0. Fading never leaves one so near 0 that it's slow to compute with (a subnormal float). How
+  long a run takes isn't proved.
+- **The echo path** is the filter that made the residual, as it stood after the last sample, rounded
+  to six places. Finishing a run always gives it an echo path file. The CSV has a row for each tap,
+  in order, with its lag and coefficient. The strongest lag is as defined above, including ties and
+  null.
 - **The report.** A block's energies are those of its microphone samples and its saved residual
   samples. A report's CSV has a row for each block, in order, with that block's number, energies and
   flags. Its ERLE is `undefined` exactly when all of the block's microphone samples are 0. A summary
-  counts the blocks and the flags that it's given, and has no ERLE exactly when every unflagged block
-  is silent.
-- **Accepted runs.** The change that saves a run also queues one job. That the job finishes the run
-  is only tested.
-- **Privacy.** A stored row can be read only for a signed-in caller who owns it, in a change made for
-  its owner, or by the worker, and no route or job changes a row except for its owner. Looking up a
-  recording or a run by name or id gives the same answer, or the same refusal, whatever other
-  engineers have stored (src/privacy.stet). This trusts sign-in, and each handler to use those
-  lookups. It doesn't cover the two lists, the quota or timing.
+  counts the blocks and their flags, and has no ERLE exactly when every unflagged block is silent.
+- **Accepted runs.** A run is saved together with one background job. It's only tested that the job
+  is for that run, and finishes it.
+- **Privacy.** The record of your recording or run can be opened only for you or by the background
+  worker, and can be changed only on your behalf. Looking one up by name or id gives the same answer,
+  or the same refusal, whatever other engineers have stored (src/privacy.stet). This trusts sign-in,
+  and each route to use those lookups. It doesn't cover what's done with a record once it's open,
+  such as which file is sent, nor the two lists, the quota or timing.
 
 Checked at run time:
 - An ERLE, and each coefficient of an echo path, is a finite decimal, on every call.
@@ -207,12 +205,14 @@ Only tested:
 - That a coefficient is shown to the nearest millionth, and never as −0.
 - That runs stored before the optional settings, or before leakage, still open, and that with the
   defaults a run has the results that it had then. src/upgrade.tests tries a done run and a pending
-  run from each. That it's no slower was only measured by hand.
+  run from each. Their speed was only compared by hand.
 - That a run fails with `diverged` just when it should, and never if μ + λ is at most 2.
 - That a file reads back as it was stored, and that each download sends the right one.
 - That the equations cancel an echo, and agree with the plain version in src/signals.tests.
 - That no recording or setting makes the coefficients small enough to slow a run down.
-- The ERLE figures, the CSV's other three columns, and the JSON replies, such as a summary's null.
+- That the ERLE figures, in blocks.csv and in the summary, are the right number of decibels.
+- The column names of both CSVs, the `first_sample`, `sample_count` and `start_seconds` of blocks.csv,
+  and the JSON replies.
 - That an upload or a run survives crashes, power failures and a full disk, and that a run never has
   half of its results.
 - That no route, including the lists and the quota, shows anything of one engineer's to another.
