@@ -40,3 +40,55 @@ None of these is counted as a bug, but each could hurt a user.
 4. **A short run can wait behind other engineers' long ones,** as NOTES.md says. With three
    engineers' runs in all four places, a fourth's run of two samples stayed pending until a place was
    freed. Sign-up is open, so one person with three accounts can cause that. Is that acceptable?
+
+## 2027-01-07, at d12b1f7: one bug, in speed, and two small slips in NOTES.md
+
+This review looked where the one above didn't. It found no wrong result and no lost data.
+
+### Bugs
+1. **With the memory that README.md asks for, four of the largest runs share one core.**
+   - Input: on four cores, start the server with `STET_MEMORY=1G`. Four engineers each upload 2^26
+     samples of noise, and run that against itself, with step size 0.5 and threshold 9.
+   - Right: they go side by side. README.md says "Allow 1 GB of memory for four of the largest runs
+     at once", and NOTES.md says that a waiting engineer gets a place in 10 to 25 minutes.
+   - Seen: the fourth run takes the server from three busy cores down to one, and nothing is logged
+     about it. With 1,024 taps the four took 61 s, where three took 18 s. With 1200M, 2G or no limit,
+     the four took 16 s.
+   - With `STET_MEMORY=1000000000`, a finished run can also be thrown away and done again. With 64
+     taps, and one to eight downloads of the largest blocks.csv as the runs began, 4 of 12 rounds
+     logged "task stopped: Memory: there isn't enough memory left to copy its data", with 580 MB in
+     use. Every run was done in the end. It didn't happen without the downloads, or with 1G.
+2. **A damaged recording's download doesn't always get 503,** as NOTES.md says that it does. Store
+   200,000 samples, and flip a bit at byte 300,000 of the stored file. The download gets 200, and is
+   cut off after 262,144 bytes. curl does report that.
+3. **Some names that NOTES.md allows are refused.** `a\..\b`, `..\x` and `..;x` get 400 `odd_path`.
+
+The last two may only need other words in NOTES.md.
+
+### For the owner to decide
+5. **With README.md's settings for a real call, the summary can hide much of what leakage costs.** In
+   four modelled 20-second calls with quiet hiss (σ = 8), the near end talked for 15% of the time.
+   But hiss in the far end's short pauses is detected and then held, so 74 to 85% of the blocks were
+   flagged, and the summary covers only the rest. By the summary, a `leakage` of 0.00001 cost 0.1 to
+   0.4 dB, and 0.0001 cost 2 to 6 dB, much as README.md says. But while only the far end talked, the
+   echo that was really left rose by 1 to 7 dB, and by 8 to 16 dB. Without leakage, `noise_floor` 60
+   flagged 17% of the blocks, and removed 12 to 18 dB more of that echo. Should the starting settings
+   include it?
+
+### Also tried, with nothing wrong
+- **A failing disk.** While a run was under way, the built server's system calls were made to fail:
+  no space, a disk quota, a file size limit, failed syncs, reads and deletions, and no descriptors.
+  Each run ended with the right bytes once the fault was gone, and no stray file was left.
+- **Stored data.** A second server on the same folder, a folder behind a link, and one stored file
+  copied over another. Data from the build before the optional settings kept its results, and its
+  passwords work. Those in src/old_data don't, because a scene's hashes match only in a scene.
+- **Transfers.** HEAD, 600 resumed downloads, a file that's deleted or replaced during one, uploads
+  that end early, and logging out or deleting the account during an upload. Also 28 odd names in
+  downloads and paging, rates from 1 to 2^32 − 1, and 120 downloads of the largest report at once.
+- **The quota.** Results larger than all of it, and four runs with room for one. After 40 rounds of
+  refused uploads, deleted runs and kills, all of it was free again, to the byte.
+- **Turns** among two, three and eight engineers with backlogs, and across a restart.
+- **Speed.** Five kinds of silence at six leakages were no slower than sound, to within timing noise.
+- **README.md's way to find the delay** found lags of 40, 2,400, 7,000 and −3,000 in those calls.
+
+Not tried: a real power failure, and recordings of real speech.
