@@ -53,7 +53,9 @@ This review looked where the one above didn't. It found no wrong result and no l
      at once", and NOTES.md says that a waiting engineer gets a place in 10 to 25 minutes.
    - Seen: the fourth run takes the server from three busy cores down to one, and nothing is logged
      about it. With 1,024 taps the four took 61 s, where three took 18 s. With 1200M, 2G or no limit,
-     the four took 16 s.
+     the four took 16 s. With 32,768 taps, none of the four had ended when the trial was stopped after
+     55 minutes, and a fifth engineer's run of two samples was still waiting. With 2G, all five were
+     done in under 20 minutes.
    - With `STET_MEMORY=1000000000`, a finished run can also be thrown away and done again. With 64
      taps, and one to eight downloads of the largest blocks.csv as the runs began, 4 of 12 rounds
      logged "task stopped: Memory: there isn't enough memory left to copy its data", with 580 MB in
