@@ -1,12 +1,7 @@
 # Notes
 
 ## Open questions
-- **Should the coefficients fade during double-talk?** The ticket for `leakage` has them fade after
-  every sample, but SPEC.md and rule 4 keep them unchanged in a flagged block. Here the rule wins, so
-  they don't fade in a flagged block, including a held one. They do in every other, even a silent one.
-- **Should `step_size` + `leakage` over 2 be refused?** The filter can then grow without bound, until
-  no echo path can show it. That depends on the recordings, and the ticket allows those settings. So
-  here the run is accepted, and fails with `diverged` if it does.
+None.
 
 ## Rules that must always hold
 1. My two recordings are accepted only if they have the same sample rate, and each has as many

@@ -54,7 +54,8 @@ it frozen between a talker's syllables. 16 blocks are about a quarter of a secon
 48 kHz. In a model of a 20-second call, these removed 26 dB of echo while the near end talked.
 
 If hiss is flagged in the far end's pauses, add `"noise_floor": 60`, or just over your hiss's peak.
-That protects a talker's onset less.
+That protects a talker's onset less, so it isn't a starting setting. In a modelled call, 60 cut the
+echo removed during double-talk from 27 dB to 7.
 
 ### Leakage
 
@@ -62,8 +63,9 @@ Firmware often lets the coefficients fade toward 0, so that a wrong one can't li
 end does nothing to correct it. To try that, start with `"leakage": 0.00001`. In a model of a call at
 16 kHz, that cost under 1 dB of cancellation, and 0.0001 cost about 6 dB.
 
-Keep `step_size` + `leakage` at 2 or less. Above that, the filter can grow without bound, and the run
-may fail with `diverged`.
+Keep `step_size` + `leakage` at 2 or less. More is accepted, but the filter can then grow without
+bound. The run fails with `diverged` only at the limits under [The canceller](#the-canceller). Short
+of them it's `done`, however far the filter has blown up, so look at its ERLE and its echo path.
 
 ### Finding the delay
 

@@ -94,3 +94,11 @@ The last two may only need other words in NOTES.md.
 - **README.md's way to find the delay** found lags of 40, 2,400, 7,000 and −3,000 in those calls.
 
 Not tried: a real power failure, and recordings of real speech.
+
+## The owner's answers to those five questions
+1. Nothing fades in a flagged block, and README.md is to say what that means for hiss.
+2. `step_size` + `leakage` over 2 is accepted. Short of the limits for `diverged`, the run is done.
+3. A run waits for its engineer's unfinished uploads.
+4. Turns stay by whole runs.
+5. `noise_floor` stays out of the starting settings. In a modelled call, 60 cut the echo removed
+   during double-talk from 27 dB to 7.

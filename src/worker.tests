@@ -366,6 +366,15 @@ test "a run whose filter diverges fails at once, and has no results" {
   })
 }
 
+test "a filter that has blown up is done, so long as its echo path can show it" {
+  scenarios.run(main.main, () => {
+    ann = ann_with(List.filled(80, i16(1000)), List.filled(80, i16(400)))
+    path = start_run(ann, unstable)
+    expect wait_for(ann, path, "done").json_at("summary.erle_db") == "-37.51"
+    expect echo_path_of(ann, path)[0].starts_with("0,0,-155166499384.")
+  })
+}
+
 test "a filter that grows and then fades again gives its results" {
   scenarios.run(main.main, () => {
     far_end = List.filled(600, i16(1000)) + silence(400) + [1000]
