@@ -60,8 +60,19 @@ echo removed during double-talk from 27 dB to 7.
 ### Leakage
 
 Firmware often lets the coefficients fade toward 0, so that a wrong one can't linger while the far
-end does nothing to correct it. To try that, start with `"leakage": 0.00001`. In a model of a call at
-16 kHz, that cost under 1 dB of cancellation, and 0.0001 cost about 6 dB.
+end does nothing to correct it. To try that, start with `"leakage": 0.000001`. This is what it cost in
+a modelled 20-second call, with the settings above for a real call:
+
+| `leakage` | Fall in the echo that's really removed |
+|-|-|
+| 0.000001 | 0.1 dB |
+| 0.00001 | 2 to 3.5 dB |
+| 0.0001 | 14 to 17 dB |
+
+The summary can hide this cost, because its ERLE leaves out flagged blocks.
+
+Nothing fades in a flagged block, so nothing fades in a pause whose hiss is flagged. A `noise_floor`
+at or over the hiss's peak remedies that.
 
 Keep `step_size` + `leakage` at 2 or less. More is accepted, but the filter can then grow without
 bound. The run fails with `diverged` only at the limits under [The canceller](#the-canceller). Short

@@ -200,6 +200,18 @@ test "the fading goes on through a long silence" {
   })
 }
 
+test "nothing fades in a pause whose hiss is flagged, and a noise floor remedies that" {
+  set_time_limit(120s)
+  (noise_floor, flagged, row) = each((0, 390, "0,0,0.398981"), (1, 0, "0,0,0.147153"))
+  scenarios.run(main.main, () => {
+    hiss = List.filled_by(99_999, n => i16(if n % 2 == 0 { -1 } else { 1 }))
+    ann = ann_with([100] + silence(99_999), [80] + hiss)
+    path = finish_run(ann, Settings { ..halfway, noise_floor, leakage: 0.000_01 })
+    expect ann.get(path).int_at("summary.blocks") == 391
+    expect flagged_blocks(ann, path).size == flagged and echo_path_of(ann, path) == [row]
+  })
+}
+
 test "leakage leaves some of a steady echo" {
   scenarios.run(main.main, () => {
     ann = ann_with(List.filled(1024, i16(1000)), List.filled(1024, i16(400)))
