@@ -1,9 +1,12 @@
 // Starts the built server and calls it, for the scripts in this folder.
 import exec
 import json { Json }
+import random
 import settings
 import tasks
 import web
+
+pub const max_samples = 1 << 26
 
 data Joined is Json { token: Text }
 pub data Summary { blocks: Int, double_talk_blocks: Int, erle_db: F64, strongest_lag: Int? }
@@ -14,9 +17,15 @@ pub fn insist(holds: Bool, what: Literal) {
 }
 
 // Starts the server, and waits until it says that it's ready.
-pub fn start() -> exec.Child {
+pub fn start(variables: [exec.EnvVar] = []) -> exec.Child {
   program = settings.program("PROGRAM") else panic("PROGRAM isn't set")
-  options = exec.Start { output: :pipe, error: :inherit, overrides: exec.any_environment() }
+  options = exec.Start {
+    output: :pipe,
+    error: :inherit,
+    settings: variables,
+    overrides: exec.any_environment(),
+  }
+
   :started(server) = exec.start(program, options) else panic("the server didn't start")
   if Exec.stream(server, :output)?.next() is none { panic("the server didn't start") }
   server
@@ -35,6 +44,18 @@ pub fn header(count: Size) -> List<u8> {
   bytes.put_le32(48_000)
   bytes.put_le32(u32(count))
   bytes
+}
+
+// Repeats the same 1,024 samples of noise, divided by `attenuation`.
+pub fn recording(count: Size, attenuation: Int) -> List<u8> {
+  var rng = random.new(1), period = List<u8>(), file = header(count)
+  for _ in 0..1024 {
+    period.put_le16(u16.wrap((rng.below(20_001) - 10_000) / attenuation))
+  }
+
+  for _ in 0..count.ceil_div(1024) { file.extend(period) }
+  file.truncate(12 + 2 * count)
+  file
 }
 
 pub fn upload(api: web.Client, name: Str, file: [u8]) {
@@ -63,4 +84,8 @@ pub fn wait_for_summary(api: web.Client, id: Str) -> Summary {
   }
 
   panic("the run is still pending after two minutes")
+}
+
+pub fn download(api: web.Client, id: Str, part: Str) -> List<u8> {
+  api.request("/runs/{id}/{part}", web.Request { max_body: 1 << 28 }).body
 }

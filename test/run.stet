@@ -2,33 +2,17 @@
 // real time. It starts in an empty folder, with the program's path in PROGRAM and its address in
 // URL.
 import exec
-import random
 import unix
 import web
-import ./client { header, insist, join, start, start_run, upload, wait_for_summary }
-
-const max_samples = 1 << 26
-const longest_filter = 32_768
-
-// Repeats the same 1,024 samples of noise, divided by `attenuation`.
-fn recording(count: Size, attenuation: Int) -> List<u8> {
-  var rng = random.new(1), period = List<u8>(), file = header(count)
-  for _ in 0..1024 {
-    period.put_le16(u16.wrap((rng.below(20_001) - 10_000) / attenuation))
-  }
-
-  for _ in 0..count.ceil_div(1024) { file.extend(period) }
-  file.truncate(12 + 2 * count)
-  file
+import ./client {
+  download, insist, join, max_samples, recording, start, start_run, upload, wait_for_summary,
 }
+
+const longest_filter = 32_768
 
 fn upload_pair(api: web.Client, count: Size) {
   upload(api, "far", recording(count, 1))
   upload(api, "mic", recording(count, 4))
-}
-
-fn download(api: web.Client, id: Str, part: Str) -> List<u8> {
-  api.request("/runs/{id}/{part}", web.Request { max_body: 1 << 28 }).body
 }
 
 fn check_largest_run(api: web.Client, id: Str) {
