@@ -17,11 +17,11 @@ pub fn insist(holds: Bool, what: Literal) {
 }
 
 // Starts the server, and waits until it says that it's ready.
-pub fn start(variables: [exec.EnvVar] = []) -> exec.Child {
+pub fn start(variables: [exec.EnvVar] = [], log: exec.Stdio = :inherit) -> exec.Child {
   program = settings.program("PROGRAM") else panic("PROGRAM isn't set")
   options = exec.Start {
     output: :pipe,
-    error: :inherit,
+    error: log,
     settings: variables,
     overrides: exec.any_environment(),
   }

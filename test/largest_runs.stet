@@ -7,10 +7,10 @@ import ./client { join, max_samples, recording, start, start_run, upload, wait_f
 const readme: Str = embed "../README.md"
 
 // Starts the server with the memory that README.md asks for, taking a GB as only 10^9 bytes.
-pub fn start_with_advised_memory() -> exec.Child {
+pub fn start_with_advised_memory(log: exec.Stdio = :inherit) -> exec.Child {
   (_, advice) = readme.cut_text("Allow ")
   gigabytes = advice?.cut_text(" GB of memory").0.to_int() else panic("README.md gives an amount")
-  start([exec.any_env("STET_MEMORY", "{gigabytes * 1_000_000_000}")])
+  start([exec.any_env("STET_MEMORY", "{gigabytes * 1_000_000_000}")], log)
 }
 
 // Four engineers, whose recordings are as long as any can be.
