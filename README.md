@@ -10,9 +10,8 @@ path that the filter learned.
     stet build && tmp/main
 
 It listens on `HOST` (127.0.0.1) and `PORT` (8080), and keeps its data in the folder `DATA` (data).
-Each engineer may store `QUOTA_BYTES` (1 GiB) of recordings and results. Allow 1 GB of memory
-for four of the largest runs at once. At 48 kHz, a run with the longest filter can take about as
-long as its recording lasts, or half as long again with leakage.
+Each engineer may store `QUOTA_BYTES` (1 GiB) of recordings and results. At 48 kHz, a run with the
+longest filter can take about as long as its recording lasts, or half as long again with leakage.
 
 This makes two seconds of noise and its echo, with a tone for a near-end talker in the middle:
 
@@ -42,6 +41,20 @@ And this runs the canceller over them:
     api $URL/runs/$ID/residual -o residual.ecb
     api $URL/runs/$ID/blocks.csv
     api $URL/runs/$ID/echo_path.csv
+
+### Memory
+
+Allow 2 GB of memory for four of the largest runs at once. Set the limit with `STET_MEMORY`:
+
+    STET_MEMORY=2G tmp/main
+
+Without that, it's the container's limit, or all of the machine's memory. The log gives it at the
+start. A container also counts memory that the kernel uses, so with that setting, give one 3 GB.
+
+The four runs hold only about 600 MB, but need the rest as room to work and to save. With too little,
+such as 1 GB, they share one core and take nearly four times as long, and nothing is logged about
+that. A run may also be stopped as it saves, which logs "task stopped", and have to begin again. That
+counts as one of its ten tries. A report's download may get 503.
 
 ## Real rooms
 
@@ -233,3 +246,6 @@ Only tested:
   engineer's backlog doesn't hold up another.
 - On the built server, by test/silence.stet: that a leaky run through a long silence takes under twice
   as long as one through sound. By hand, it took less time.
+- On the built server, with the memory that's asked for above: that none of four of the largest runs
+  is stopped or begun again while reports are downloaded, by test/memory.stet. That they go side by
+  side is timed by slow/side_by_side.stet, which has to be run by hand.
