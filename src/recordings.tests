@@ -3,7 +3,7 @@ import server/scenarios {
   TestClient, anonymous, close, kill, start, stored_rows, wait, write_bytes,
 }
 import ./main
-import ./scenes { file_of, sign_up }
+import ./scenes { begin_upload, file_of, has_status, sign_up }
 
 with scenarios
 
@@ -42,17 +42,6 @@ test "a file is refused unless it has a header, and the length which that says" 
     expect stored_rows("recordings").is_empty()
     expect scenes.upload(ann, "empty", file_of([])).status() == 201
   })
-}
-
-// Sends the head of an upload on the connection "raw", and leaves the body to the caller.
-fn begin_upload(client: TestClient, size: Size) -> scenarios.Reply {
-  credentials = client.headers.map(((name, value)) => "{name}: {value}\r\n").join("")
-  head = "PUT /recordings/far HTTP/1.1\r\nhost: 127.0.0.1\r\ncontent-length: {size}\r\n"
-  write_bytes("raw", "{head}{credentials}\r\n", 1s)
-}
-
-fn has_status(reply: scenarios.Reply, status: Int) -> Bool {
-  reply.bytes().starts_with("HTTP/1.1 {status} ")
 }
 
 test "a file is stored whole, with its own header, however it's split on the way" {

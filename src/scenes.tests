@@ -1,5 +1,5 @@
 // Helpers for the tests that run the real server on a simulated network, disk and clock.
-import server/scenarios { Reply, TestClient, anonymous, as_user, becomes_true }
+import server/scenarios { Reply, TestClient, anonymous, as_user, becomes_true, write_bytes }
 import ./canceller { Settings }
 
 pub fn sign_up(name: Str) -> TestClient {
@@ -26,6 +26,17 @@ pub fn samples_of(file: [u8]) -> List<i16> {
 
 pub fn upload(client: TestClient, name: Str, bytes: [u8]) -> Reply {
   client.call_with_bytes("PUT", "/recordings/{name}", bytes)
+}
+
+// Sends the head of an upload on the connection "raw", and leaves the body to the caller.
+pub fn begin_upload(client: TestClient, size: Size, name: Str = "far") -> Reply {
+  credentials = client.headers.map(((header, value)) => "{header}: {value}\r\n").join("")
+  head = "PUT /recordings/{name} HTTP/1.1\r\nhost: 127.0.0.1\r\ncontent-length: {size}\r\n"
+  write_bytes("raw", "{head}{credentials}\r\n", 1s)
+}
+
+pub fn has_status(reply: Reply, status: Int) -> Bool {
+  reply.bytes().starts_with("HTTP/1.1 {status} ")
 }
 
 // The settings are JSON, so that a test can send what no number of ours can hold. `optional`
