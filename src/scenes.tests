@@ -1,4 +1,5 @@
 // Helpers for the tests that run the real server on a simulated network, disk and clock.
+import io
 import server/scenarios { Reply, TestClient, anonymous, as_user, becomes_true, write_bytes }
 import ./canceller { Settings }
 
@@ -123,4 +124,9 @@ pub fn echo_path_of(client: TestClient, path: Str) -> List<Text> {
   lines = reply.body.lines()
   expect lines[0] == "tap,lag,coefficient"
   lines[1..].map(line => "{line}")
+}
+
+// The library's own names in this folder begin with a dash.
+pub fn file_names() -> List<Text> {
+  io.list_names("data/blobs").map(name => "{name}").filter(name => not name.starts_with("-"))
 }

@@ -1,7 +1,10 @@
 // Scenes in which a run's results are ready while its engineer is still uploading.
-import server/scenarios { TestClient, becomes_true, close, wait, write_bytes }
+import server/scenarios {
+  TestClient, becomes_true, close, main_host, read_file_bytes, remove_file, server_log, wait,
+  write_file, write_bytes,
+}
 import ./main
-import ./scenes { begin_upload, file_of, run_body, sign_up, upload, wait_for }
+import ./scenes { begin_upload, file_names, file_of, run_body, sign_up, upload, wait_for }
 import ./signals { noise, silence }
 
 with scenarios
@@ -53,5 +56,109 @@ test "with no upload under way, a run whose results don't fit fails" {
     ann = sign_up("ann")
     expect upload(ann, "noise", file_of(silence(3_000_000))).status() == 201
     expect wait_for(ann, run_noise(ann), "failed").text_at("failure") == "over_quota"
+  })
+}
+
+// An unfinished upload is only measured after each MiB, so this is about the least quota that one
+// can crowd a run out of.
+const mebibyte = 1 << 20
+const quota = mebibyte + 1000
+
+const recording_size = 4012
+const results_size = recording_size + 94 + 72  // The residual, the report and the echo path.
+
+// Ann has the recording "noise", which is stored at `path`.
+data Bench { ann: TestClient, path: Text, stored: List<u8> }
+
+fn with_bench(scene: fn(Bench)) {
+  scenarios.run(main.main, settings: ["QUOTA_BYTES={quota}"], () => {
+    ann = sign_up("ann")
+    expect upload(ann, "noise", file_of(noise(2000, 10_000))).status() == 201
+    path = "data/blobs/{file_names()[0]}"
+    scene(Bench { ann, path, stored: read_file_bytes(path) else panic("it was just stored") })
+  })
+}
+
+// While the recording can't be read, each try of a run fails before it has any results.
+fn Bench.set_readable(self, is_readable: Bool) {
+  if is_readable { write_file(@path, @stored) } else { remove_file(@path) }
+}
+
+fn Bench.crowd_quota(self) { begin_slow_upload(@ann, quota, sent: mebibyte) }
+
+// A run's end frees its recording, unless that's still listed or another run is waiting for it.
+type Holder = nobody | list | other_run
+
+test "a slow upload never changes whether a run fits, even by a sample" {
+  set_time_limit(5m)
+  (is_uploading, holder, fits) = (each(false, true), each(Holder.all), each(false, true))
+  with_bench(bench => {
+    ann = bench.ann
+    freed = if holder is :nobody { recording_size } else { 0 }
+    room = quota - recording_size + freed - results_size
+    filler = file_of(silence((room - 12) / 2 + if fits { 0 } else { 1 }))
+    expect upload(ann, "filler", filler).status() == 201
+
+    // The filler stays unreadable, which keeps the other run pending.
+    for name in file_names() { remove_file("data/blobs/{name}") }
+    if holder is :other_run {
+      expect ann.post("/runs", run_body("noise", "filler")).status() == 202
+    }
+
+    path = run_noise(ann)
+    if holder is not :list { expect ann.delete("/recordings/noise").status() == 204 }
+    if is_uploading { bench.crowd_quota() }
+    bench.set_readable(true)
+    if is_uploading {
+      trickle(minutes: 1)
+      expect status_of(ann, path) == if fits { "pending" } else { "failed" }
+      close("raw")
+    }
+
+    ended = wait_for(ann, path, if fits { "done" } else { "failed" })
+    if not fits { expect ended.text_at("failure") == "over_quota" }
+  })
+}
+
+test "a run waits for disk space only while its own engineer's upload is using some" {
+  set_time_limit(120s)
+  is_own = each(true, false)
+  with_bench(bench => {
+    ann = bench.ann
+    expect ann.delete("/recordings/noise").status() == 204
+    expect upload(ann, "noise", file_of(silence(200_000))).status() == 201
+    uploader = if is_own { ann } else { sign_up("bo") }
+
+    // The store keeps a little over a MiB for itself.
+    main_host().edit_disk(disk => disk.free_bytes = mebibyte + 1_200_000)
+    begin_slow_upload(uploader, 500_000, sent: 900_000)
+    path = run_noise(ann)
+    trickle(minutes: 20)
+    close("raw")
+    wait(10m)
+    expect status_of(ann, path) == if is_own { "done" } else { "failed" }
+  })
+}
+
+type Minutes = Int where 1 <= it <= 20
+data Phase { is_readable: Bool, minutes: Minutes }
+
+test "a run fails after ten other failures, wherever held-up tries come among them" (
+  phases: [Phase; 3],
+) {
+  set_time_limit(5m)
+  with_bench(bench => {
+    bench.crowd_quota()
+    path = run_noise(bench.ann)
+    for phase in phases {
+      bench.set_readable(phase.is_readable)
+      trickle(phase.minutes)
+    }
+
+    bench.set_readable(false)
+    trickle(minutes: 110)
+    expect bench.ann.get(path).text_at("failure") == "server_error"
+    tries = server_log(0).filter(line => line.contains("will be retried"))
+    expect tries.count(line => not line.contains("unfinished uploads")) == 10
   })
 }

@@ -1,11 +1,10 @@
 // Scenes that follow a run from its request to its results.
-import io
 import tasks
 import server/scenarios { TestClient, remove_file, set_disk_fault, stored_rows, wait }
 import ./main
 import ./scenes {
-  ann_with, blocks_where, echo_path_of, file_of, run_body, samples_of, sign_up, start_run, upload,
-  usual, wait_for,
+  ann_with, blocks_where, echo_path_of, file_names, file_of, run_body, samples_of, sign_up,
+  start_run, upload, usual, wait_for,
 }
 import ./signals {
   echo_of, is_rounding_of, late_echo_of, noise, plain_flags, plain_run, silence, with_talker,
@@ -38,11 +37,6 @@ fn expect_results(
 // The numbers of the blocks that a run's report flags as double-talk.
 fn flagged_blocks(client: TestClient, path: Str) -> Text {
   blocks_where(client, path, "double_talk", "true").map(block => "{block}").join(" ")
-}
-
-// The library's own names in this folder begin with a dash.
-fn file_names() -> List<Text> {
-  io.list_names("data/blobs").map(name => "{name}").filter(name => not name.starts_with("-"))
 }
 
 test "a run stores its residual, and says how well it did" {
