@@ -19,6 +19,7 @@ None.
    ERLE are exactly as they were before those settings, and no slower.
 10. Without `leakage`, or with 0, my results are exactly as they were before it, and no slower.
 11. With leakage, a long silence doesn't make my run slower than sound would.
+12. My unfinished uploads never make my run fail.
 
 ## Other rules
 - Anyone who can reach the server may sign up. A recording or a run is private to its engineer. The
@@ -53,7 +54,11 @@ None.
   the quota until that run ends.
 - A run fails with `over_quota` if its residual, report and echo path don't fit the quota. It's
   accepted all the same, and fails only after all of its work, so its engineer can make room meanwhile.
-- A run fails with `server_error` after ten failed tries. While the disk is too full to save
-  anything, it stays pending.
+- A run is held up if its results fit beside what's stored, but its engineer's unfinished uploads
+  leave no room to save them. It stays pending however long those last, and keeps no place while it
+  waits. It repeats its work at each try, and waits under ten minutes before it queues for the next.
+  A try that finds too little disk space counts as held up whenever its engineer is uploading.
+- A run fails with `server_error` after ten failed tries, not counting those that were held up. While
+  the disk is too full to save anything, it stays pending.
 - An engineer may have 10,000 recordings, 10,000 runs and 10,000 runs waiting, and gets 409 past
   that. A run that's deleted while it waits counts as waiting until its turn comes.

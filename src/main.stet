@@ -17,6 +17,7 @@ import ./privacy
 import ./recordings
 import ./runs
 import ./state { database }
+import ./unfinished { Uploads }
 import ./worker
 
 // A saved row can only be read for its owner, once they've signed in, in a change that's made for
@@ -29,11 +30,11 @@ claim never uses private_rows.read_as except [
   access.worker_for,
 ]
 
-fn add_routes(edit router: http.Router<Text>) {
+fn add_routes(edit router: http.Router<Text>, quota: Size) {
   accounts.add_routes(edit router)
   recordings.add_routes(edit router)
   runs.add_routes(edit router)
-  worker.add_to(edit router)
+  worker.add_to(edit router, quota)
   router.health("/healthz", () => true)
 }
 
@@ -57,7 +58,8 @@ fn main() {
 
   // Check the settings first, since opening the data may upgrade it, and that can't be undone.
   http_config.validate(host)
-  with saved_state.Store = database.open(saved_state.Options { files }) {
+  with saved_state.Store = database.open(saved_state.Options { files }),
+      Uploads = unfinished.UnderWay() {
     // Up to four cores serve requests. They share what's provided above, and each has its own
     // copy of anything that's created inside this call.
     cores.each(config.core_count(port), _ => {
@@ -67,7 +69,7 @@ fn main() {
         http_config,
         sign_in,
         http.coded_errors,
-        add_routes,
+        router => add_routes(edit router, quota),
         store: database.upkeep(),
       )
     })

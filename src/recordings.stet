@@ -12,6 +12,7 @@ import ./paging { PageQuery }
 import ./pcm
 import ./recording { Description, Recording }
 import ./state { database, RecordingName, State }
+import ./unfinished { Uploads }
 import ./upload { Upload }
 
 pub fn add_routes(edit router: http.Router<Text>) {
@@ -41,6 +42,7 @@ fn upload(caller: SignedIn<Text>, edit out: http.Stream, name: RecordingName, re
   claim Upload.begin.calls.size <= 1
   claim never uses http.Stream.next_chunk except [Upload.begin, Upload.next]
 
+  _under_way = Uploads.begin(caller.id)
   var body = Upload.begin(edit out, request)
   header = body.header
   response = attachments.create(

@@ -23,6 +23,8 @@ pub fn Inputs.of(take far_end: Recording, take microphone: Recording) -> Inputs?
   Inputs { far_end, microphone }
 }
 
+pub fn Inputs.holds(self, file: File) -> Bool { @far_end.file == file or @microphone.file == file }
+
 pub data Results {
   residual: Recording,
   report: File,
@@ -42,6 +44,8 @@ pub type Run {
   pub readonly settings: Settings,
   pub readonly created_at: Moment,
   pub readonly progress: Progress,
+  // How many of its tries were held up by its engineer's unfinished uploads.
+  pub held_up_tries: Size = 0,
 }
   claim if @progress is :pending(inputs) { inputs.microphone.header == @microphone.header }
   // The residual has the microphone's rate, and as many samples.

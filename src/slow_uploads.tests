@@ -86,6 +86,20 @@ fn Bench.set_readable(self, is_readable: Bool) {
 
 fn Bench.crowd_quota(self) { begin_slow_upload(@ann, quota, sent: mebibyte) }
 
+test "runs that are held up keep no place" {
+  set_time_limit(120s)
+  with_bench(bench => {
+    ann = bench.ann
+    expect upload(ann, "short", file_of([1])).status() == 201
+    bench.crowd_quota()
+    held_up = List.filled_by(5, _ => run_noise(ann))
+    short = "/runs/{ann.post("/runs", run_body("short", "short")).text_at("id")}"
+    wait(1s)
+    expect status_of(ann, short) == "done"
+      and held_up.all(path => status_of(ann, path) == "pending")
+  })
+}
+
 // A run's end frees its recording, unless that's still listed or another run is waiting for it.
 type Holder = nobody | list | other_run
 

@@ -10,7 +10,7 @@ import server/jobs { Queue }
 import server/private_rows { Private }
 import server/rules
 import server/saved_state { Operator, Tx }
-import ./access
+import ./access { Viewer }
 import ./canceller { Canceller, Diverged, Output, Settings }
 import ./echo_path { EchoPath }
 import ./equations { Pass }
@@ -20,6 +20,7 @@ import ./report { Block, Report }
 import ./run { Failure, Inputs, Run }
 import ./state { database, RunKey, RunQueue, State }
 import ./stored_files
+import ./unfinished
 
 // How many samples are read and processed at a time. With the longest filter it's about a second of
 // work.
@@ -28,10 +29,14 @@ const stretch_size = 256 * canceller.block_size
 // The queue waits longer after each failure, so these take about a quarter of an hour.
 const max_tries = 10
 
-pub fn add_to(edit router: http.Router<Text>) {
+// A run that's held up has to take its turn again within ten minutes.
+const longest_wait = 512s
+
+pub fn add_to(edit router: http.Router<Text>, quota: Size) {
   // One engineer can't take every worker. The largest run needs 10 to 25 minutes of CPU time. A
   // try has no deadline, because a busy `cores.compute` turns away work that has one.
   options = jobs.Options {
+    waits: jobs.doubling(1s, longest_wait),
     give_up: :not_ever,
     max_concurrent: 4,
     max_concurrent_per_owner: 2,
@@ -40,12 +45,12 @@ pub fn add_to(edit router: http.Router<Text>) {
   }
 
   database.background(edit router, operator => {
-    RunQueue {}.run_calls(database, :exact, job => try_run(operator, job), options)
+    RunQueue {}.run_calls(database, :exact, job => try_run(operator, job, quota), options)
   })
 }
 
 // This can be repeated after a crash, so it does nothing unless the run is still pending.
-fn try_run(operator: Operator, job: jobs.Job<RunKey>) {
+fn try_run(operator: Operator, job: jobs.Job<RunKey>, quota: Size) {
   // What's passed to `save` was made from that run's recordings and settings.
   claim before cancel_echo(used_inputs, used_settings, _) {
     any access.Viewer.run(asker, _, id) returned some(found) {
@@ -66,7 +71,8 @@ fn try_run(operator: Operator, job: jobs.Job<RunKey>) {
   :pending(inputs) = wanted.progress else return
 
   // The queue wouldn't tell the run if it gave up, and a try that panics can't catch that.
-  if job.earlier_tries >= max_tries { return give_up(operator, key, :server_error) }
+  failed_tries = job.earlier_tries - wanted.held_up_tries
+  if failed_tries >= max_tries { return give_up(operator, key, :server_error) }
 
   // A filter that diverges would do so on every try.
   finished = cancel_echo(
@@ -78,10 +84,17 @@ fn try_run(operator: Operator, job: jobs.Job<RunKey>) {
   }
 
   outcome = finished else return
-  save(operator, key, outcome) catch error.Error { code: "over_quota", .. } {
-    give_up(operator, key, :over_quota)
+  save(operator, key, outcome) catch failure {
+    match failure {
+      HeldUp(held_up) => put_off(operator, key, held_up, quota)
+      error.Error { code: "over_quota", .. } => give_up(operator, key, :over_quota)
+      error.Error(other) => fail other
+    }
   }
 }
+
+// Results of this size were refused, and the engineer's unfinished uploads may be why.
+data HeldUp { size: Size, refusal: error.Error }
 
 // All three files are saved in one change, so a run never has just some.
 fn save(operator: Operator, key: RunKey, outcome: Outcome) {
@@ -98,35 +111,84 @@ fn save(operator: Operator, key: RunKey, outcome: Outcome) {
   header = pcm.read_header(outcome.residual_file) else panic("a residual begins with its header")
   summary = report.summarize(outcome.blocks, outcome.echo_path.strongest_lag())
   report_file = bytes.encode(Report { block_size: canceller.block_size, blocks: outcome.blocks })
+  echo_path_file = bytes.encode(outcome.echo_path)
   attachments.create_many(
     rules.no_caller(),
     key.owner,
     database.upload_folder(),
-    [outcome.residual_file, report_file, bytes.encode(outcome.echo_path)],
+    [outcome.residual_file, report_file, echo_path_file],
     database,
     (state, tx, files) => {
-      end_run(edit state, edit tx, operator, key, pending => {
+      edit_pending(edit state, edit tx, operator, key, pending => {
         pending.finish(header, residual: files[0], report: files[1], echo_path: files[2], summary)
       })
     },
-  )
+  ) catch refusal {
+    if not unfinished.may_explain(refusal, key.owner) { fail refusal }
+    size = outcome.residual_file.size + report_file.size + echo_path_file.size
+    fail HeldUp { size, refusal }
+  }
+}
+
+// Fails this try without counting it, so that the run leaves its place and is tried again. But if
+// the results wouldn't fit even without the uploads, it ends the run.
+//
+// `jobs.again_in` would make the queue forget the tries that really failed.
+fn put_off(operator: Operator, key: RunKey, held_up: HeldUp, quota: Size) {
+  fits = database.change(rules.no_caller(), (state, tx) => {
+    tx.allow_when_full()
+    edit_pending(edit state, edit tx, operator, key, pending => pending.held_up_tries += 1)
+
+    // As in the library, a change that adds nothing fits even a quota that has been lowered.
+    added = held_up.size - bytes_freed_by_ending(state, access.writer_for(tx), key.id)
+    added <= max(quota - tx.files.bytes_used_by(key.owner), 0)
+  })
+
+  if fits { fail held_up.refusal }
+  give_up(operator, key, :over_quota)
+}
+
+// The size of the files that only this run still holds, since their recordings were deleted.
+fn bytes_freed_by_ending(state: State, viewer: Viewer, id: Str) -> Int {
+  ending = viewer.run(state, id) else return 0
+  :pending(inputs) = ending.progress else return 0
+
+  var files = List<attachments.File>()
+  for (shown, held) in [(ending.far_end, inputs.far_end), (ending.microphone, inputs.microphone)] {
+    if viewer.recording(state, shown.name)?.file != held.file { files.push_unique(held.file) }
+  }
+
+  for row in state.runs.all().under(viewer.owner()) {
+    if files.is_empty() { break }
+    if row.key().1 != id and viewer.open(row.value())?.progress is some(:pending(others)) {
+      files.retain(file => not others.holds(file))
+    }
+  }
+
+  files.sum(file => file.blob.size)
 }
 
 fn give_up(operator: Operator, key: RunKey, failure: Failure) {
   database.change(rules.no_caller(), (state, tx) => {
     tx.allow_when_full()
-    end_run(edit state, edit tx, operator, key, pending => pending.give_up(failure))
+    edit_pending(edit state, edit tx, operator, key, pending => pending.give_up(failure))
   })
 }
 
 // Does nothing if the run has been deleted or has ended meanwhile.
-fn end_run(edit state: State, edit tx: Tx, operator: Operator, key: RunKey, end: fn(edit Run)) {
+fn edit_pending(
+  edit state: State,
+  edit tx: Tx,
+  operator: Operator,
+  key: RunKey,
+  change: fn(edit Run),
+) {
   tx.act_for(operator, key.owner)
   viewer = access.writer_for(tx)
   var found = viewer.run(state, key.id) else return
   if found.progress is not :pending(_) { return }
 
-  end(edit found)
+  change(edit found)
   state.runs.put(viewer.key(key.id), Private(tx.user_id, found))
 }
 

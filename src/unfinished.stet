@@ -1,0 +1,31 @@
+// Uploads that are still arriving, which can leave no room for their engineer's results.
+import error
+
+// Every core has to share one value.
+pub locked port Uploads = UnderWay { begin, end, has_any }
+
+// Has the owner of each, by an id.
+pub type UnderWay { owners: Map<Int, Text> = Map(), last_id: Int = 0 }
+
+pub fn UnderWay.new() -> UnderWay { UnderWay {} }
+
+// An upload is under way until this is dropped.
+pub unique type Entry { id: Int } cleanup Uploads.end(id)
+
+pub fn UnderWay.begin(edit self, owner: Str) -> Entry {
+  @last_id += 1
+  @owners[@last_id] = owner
+  Entry { id: @last_id }
+}
+
+fn UnderWay.end(edit self, id: Int) { _ = @owners.swap_remove(id) }
+
+fn UnderWay.has_any(self, owner: Str) -> Bool { @owners.any((_, uploader) => uploader == owner) }
+
+// Whether the owner's unfinished uploads may be why server/attachments refused a file of theirs.
+pub fn may_explain(refusal: error.Error, owner: Str) -> Bool {
+  if refusal.cause is :full { return Uploads.has_any(owner) }
+
+  // The library won't let them add up to more than the quota. That refusal has no code of its own.
+  refusal.status == 503 and refusal.operator_message().contains("unfinished uploads")
+}
