@@ -29,11 +29,15 @@ pub fn upload(client: TestClient, name: Str, bytes: [u8]) -> Reply {
   client.call_with_bytes("PUT", "/recordings/{name}", bytes)
 }
 
-// Sends the head of an upload on the connection "raw", and leaves the body to the caller.
-pub fn begin_upload(client: TestClient, size: Size, name: Str = "far") -> Reply {
-  credentials = client.headers.map(((header, value)) => "{header}: {value}\r\n").join("")
-  head = "PUT /recordings/{name} HTTP/1.1\r\nhost: 127.0.0.1\r\ncontent-length: {size}\r\n"
+// Sends the head of a request on the connection "raw", and leaves any body to the caller.
+pub fn send_head(client: TestClient, request: Str, body_size: Size = 0) -> Reply {
+  credentials = client.headers.map(((name, value)) => "{name}: {value}\r\n").join("")
+  head = "{request} HTTP/1.1\r\nhost: 127.0.0.1\r\ncontent-length: {body_size}\r\n"
   write_bytes("raw", "{head}{credentials}\r\n", 1s)
+}
+
+pub fn begin_upload(client: TestClient, size: Size, name: Str = "far") -> Reply {
+  send_head(client, "PUT /recordings/{name}", size)
 }
 
 pub fn has_status(reply: Reply, status: Int) -> Bool {
