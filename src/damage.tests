@@ -1,7 +1,12 @@
 // Scenes in which a stored recording is damaged, and its engineer sends it again.
-import server/scenarios { TestClient, kill, read_file_bytes, start, write_file }
+import tasks
+import server/scenarios {
+  TestClient, kill, read_file_bytes, remove_file, start, wait, write_bytes, write_file,
+}
 import ./main
-import ./scenes { file_names, file_of, has_status, run_body, send_head, sign_up, upload, wait_for }
+import ./scenes {
+  begin_upload, file_names, file_of, has_status, run_body, send_head, sign_up, upload, wait_for,
+}
 import ./signals { noise }
 
 with scenarios
@@ -66,6 +71,107 @@ test "a recording that fills the quota can be sent again, and mended" {
   with_bench(200_000, quota: 400_012, bench => {
     expect bench.send_again().status() == 200
     bench.flip_bit(1000)
+    expect bench.send_again().status() == 200 and bench.downloads_whole()
+  })
+}
+
+type Damage =
+  | flipped_bit(from_start: u16)
+  | flipped_bit_near_end(u8)
+  | cut_short(u16)
+  | extended(u8)
+  | swapped
+  | missing
+
+fn Bench.suffer(self, damage: Damage) {
+  stored = @stored()
+  match damage {
+    :flipped_bit(at) => @flip_bit(at % stored.size)
+    :flipped_bit_near_end(back) => @flip_bit(stored.size - 1 - back % stored.size)
+    :cut_short(lost) => write_file(@path, stored[..stored.size - 1 - lost % stored.size])
+    :extended(byte) => write_file(@path, stored + [byte])
+    :missing => remove_file(@path)
+    :swapped => {
+      before = file_names()
+      twin = file_of(scenes.samples_of(@file), rate: 16_000)
+      expect upload(sign_up("bo"), "far", twin).status() == 201
+      added = file_names().filter(name => not before.has(name))[0]
+      write_file(@path, read_file_bytes("data/blobs/{added}") else panic("it was just stored"))
+    }
+  }
+}
+
+// Starts a run that holds the recording, and stays pending since its other one can't be read. That
+// takes 14 bytes of the quota.
+fn Bench.start_stuck_run(self) {
+  expect upload(@ann, "mic", file_of([1])).status() == 201
+  for name in file_names() {
+    if not @path.ends_with(name) { remove_file("data/blobs/{name}") }
+  }
+
+  expect @ann.post("/runs", run_body("far", "mic")).status() == 202
+}
+
+// The library stores a file in pieces of 64 KiB.
+table Length | count: Size {
+  empty      | 0
+  short      | 10
+  one_piece  | 32_762
+  two_pieces | 33_000
+}
+
+test "after any damage, even while it's sent again, a 200 means that the recording is sound" (
+  length: Length,
+  damage: Damage,
+  is_during_upload: Bool,
+  has_pending_run: Bool,
+) {
+  set_time_limit(5m)
+  with_bench(length.count, bench => {
+    if has_pending_run { bench.start_stuck_run() }
+    if not is_during_upload { bench.suffer(damage) }
+
+    last = bench.file.size - 1
+    _ = begin_upload(bench.ann, bench.file.size)
+    _ = write_bytes("raw", bench.file[..last], 1s)
+    if is_during_upload { bench.suffer(damage) }
+    expect has_status(write_bytes("raw", bench.file[last..], 1s), 200)
+
+    expect bench.downloads_whole()
+    _ = wait_for(bench.ann, bench.start_run(), "done")
+  })
+}
+
+test "if a pending run leaves no room for a second copy, only a damaged recording is refused" {
+  with_bench(10, quota: 32 + 14, bench => {
+    bench.start_stuck_run()
+    expect bench.send_again().status() == 200
+
+    bench.flip_bit(20)
+    expect bench.send_again().text_at("error") == "over_quota"
+
+    bench.flip_bit(20)  // An operator restores the file.
+    expect bench.send_again().status() == 200 and bench.downloads_whole()
+  })
+}
+
+test "uploads that mend a recording at the same time leave one sound copy" {
+  set_time_limit(120s)
+  with_bench(10, bench => {
+    bench.flip_bit(20)
+    statuses = simulate(only: [], () => tasks.map_index(3, _ => bench.send_again().status()))
+    expect statuses == [200, 200, 200] and bench.downloads_whole()
+    wait(2m)
+    expect file_names().size == 1
+  })
+}
+
+test "whatever fails, a mend that was acknowledged is kept, and a retry is safe" {
+  set_time_limit(120s)
+  with_bench(10, bench => {
+    bench.flip_bit(20)
+    reply = simulate(() => bench.send_again())
+    if reply.end is :status(200) { expect bench.downloads_whole() }
     expect bench.send_again().status() == 200 and bench.downloads_whole()
   })
 }
