@@ -20,14 +20,19 @@ None.
 10. Without `leakage`, or with 0, my results are exactly as they were before it, and no slower.
 11. With leakage, a long silence doesn't make my run slower than sound would.
 12. My unfinished uploads never make my run fail.
+13. When my upload gets 200 or 201, the bench holds a sound copy of it.
 
 ## Other rules
 - Anyone who can reach the server may sign up. A recording or a run is private to its engineer. The
   quota and the turns are for each account, and nothing limits all accounts together.
 - A recording's name has up to 200 bytes, and a longer one gets 404. It has no slash or ASCII control
   character, and isn't `.` or `..`.
-- To replace a recording, delete it first. That includes one that's damaged on the disk, whose
-  download gets 503: sending the same file again gets 200, and doesn't mend it.
+- To replace a recording with another file, delete it first, even if it's damaged on the disk.
+- A damaged recording's download gets 503 if the damage is near its start. If it's further in, the
+  download gets 200 and is cut off, with no wrong byte.
+- Sending a damaged recording again mends it. A run that's already pending keeps the damaged copy, and
+  if that leaves no room for the new one, the upload gets `over_quota`. Sending a sound one again gets
+  200, even at a full quota.
 - A recording may have no samples. Its run has an empty residual, no blocks and an echo path of zeros.
 - The two recordings may differ in length. The far end is silent before its start and after its end.
   What outlasts the microphone is ignored, unless a negative `delay` brings it in.

@@ -118,7 +118,7 @@ one if the microphone's recording may have started later than the far end's.
 |-|-|
 | `POST /join`, `POST /login` | Take a `name` and a `password`, and return a bearer `token` |
 | `POST /logout`, `DELETE /me` | End the session, or delete the account and all of its data |
-| `PUT /recordings/:name` | Stores the body. 201, or if the name is in use, 200 for the same file and 409 for another |
+| `PUT /recordings/:name` | Stores the body. 201, or if the name is in use, 200 for the same file, which mends a damaged copy, and 409 for another |
 | `GET`, `DELETE /recordings/:name` | Download or delete a recording |
 | `POST /runs` | Queues a run, and returns it with 202. It honors an `Idempotency-Key` header |
 | `GET /runs/:id` | Its `status` is `pending`, `done` with a `summary`, or `failed` with a `failure` |
@@ -234,6 +234,7 @@ Only tested:
   run from each. Their speed was only compared by hand.
 - That a run fails with `diverged` just when it should, and never if μ + λ is at most 2.
 - That a file reads back as it was stored, and that each download sends the right one.
+- That an upload's 200 or 201 leaves a sound copy, even if the stored one was damaged.
 - That the equations cancel an echo, and agree with the plain version in src/signals.tests.
 - That no recording or setting makes the coefficients small enough to slow a run down.
 - That the ERLE figures, in blocks.csv and in the summary, are the right number of decibels.

@@ -7,7 +7,12 @@ import ./pcm { Header }
 pub const max_samples = 1 << 26
 pub const max_file_size = pcm.offset_of(max_samples)
 
-pub type Recording { pub readonly header: Header, pub readonly file: File }
+pub type Recording {
+  pub readonly header: Header,
+  pub readonly file: File,
+  // Whether the last upload under its name found that the file can't be read back.
+  pub is_damaged: Bool = false,
+}
   claim @file.blob.size == 12 + 2 * @header.sample_count
 
 pub Recording is store.Row

@@ -12,6 +12,7 @@ import ./paging { PageQuery }
 import ./pcm
 import ./recording { Description, Recording }
 import ./state { database, RecordingName, State }
+import ./stored_files
 import ./unfinished { Uploads }
 import ./upload { Upload }
 
@@ -53,7 +54,9 @@ fn upload(caller: SignedIn<Text>, edit out: http.Stream, name: RecordingName, re
     () => {
       claim if succeeds { body.passed_on == old body.passed_on + (result else []) }
 
-      body.next(edit out, request)
+      chunk = body.next(edit out, request)
+      if chunk is none { check_stored_copy(caller, name, header) }
+      chunk
     },
     database,
     (state, tx, file) => save(edit state, tx, name, header, file),
@@ -62,7 +65,27 @@ fn upload(caller: SignedIn<Text>, edit out: http.Stream, name: RecordingName, re
   out.send(response)
 }
 
-// Sending the same file again changes nothing, so a client can safely retry.
+// Notes in its row whether the recording that an upload may be repeating is damaged, since `save`
+// can't read files. Call it once the body has arrived, which may take hours.
+fn check_stored_copy(caller: SignedIn<Text>, name: Str, header: pcm.Header) {
+  checked = access.viewer_for(caller).recording(database.state(), name) else return
+  if checked.header != header { return }
+
+  is_damaged = not stored_files.is_sound(checked.file)
+  if is_damaged == checked.is_damaged { return }
+
+  database.change(rules.caller(caller), (state, tx) => {
+    viewer = access.writer_for(tx)
+    var current = viewer.recording(state, name) else return
+    if current.file != checked.file { return }
+
+    current.is_damaged = is_damaged
+    state.recordings.put(viewer.key(name), Private(tx.user_id, current))
+  })
+}
+
+// Sending the same file again is safe. It replaces only a damaged copy, because a pending run keeps
+// the old one, and then both count against the quota.
 fn save(edit state: State, tx: Tx, name: Str, header: pcm.Header, file: File) -> Response {
   uploaded = Recording.of(header, file) else fail error.bad_request(
     "The header's sample count doesn't match the file's length.",
@@ -71,10 +94,12 @@ fn save(edit state: State, tx: Tx, name: Str, header: pcm.Header, file: File) ->
 
   viewer = access.writer_for(tx)
   reply = view(uploaded.describe(name))
-  if is_repeat(state, viewer, name, file.sha256) { return http.json_of(200, reply) }
+  is_new = not is_repeat(state, viewer, name, file.sha256)
+  if is_new or find(state, viewer, name).is_damaged {
+    state.recordings.put(viewer.key(name), Private(tx.user_id, uploaded))
+  }
 
-  state.recordings.insert(viewer.key(name), Private(tx.user_id, uploaded))
-  http.json_of(201, reply)
+  http.json_of(if is_new { 201 } else { 200 }, reply)
 }
 
 // Whether the viewer already has this file by this name. Fails if they have another.

@@ -23,3 +23,20 @@ pub fn read(file: File, at: Size, size: Size) -> List<u8> {
   if found.size != size { fail error.other("a stored file is damaged") }
   found
 }
+
+// Whether all of the file can be read. The library checks what it reads against its checksums. Any
+// failure counts, since a bad sector or a lost file is as bad as a flipped bit.
+pub fn is_sound(file: File) -> Bool {
+  var size = 0
+  blobs.read(
+    database.upload_folder(),
+    file.blob,
+    0,
+    file.blob.size,
+    chunk => size += chunk.size,
+  ) catch _ {
+    return false
+  }
+
+  size == file.blob.size
+}

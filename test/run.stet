@@ -41,6 +41,7 @@ fn main() {
   var server = start()
   (ann, bo) = (join("ann"), join("bo"))
   upload_pair(ann, max_samples)
+  upload(ann, "far", recording(max_samples, 1))  // A repeat reads back all of the stored copy.
   upload_pair(bo, 48_000)
 
   // Each of Ann's would take many minutes, and Bo doesn't wait for them.
