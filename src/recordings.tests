@@ -155,3 +155,34 @@ test "whatever fails, an acknowledged upload is kept, and a retry is safe" {
     expect ann.get("/recordings/far").bytes() == bytes
   })
 }
+
+test "an upload under too long a name is told the limit, and nothing is found by that name" {
+  scenarios.run(main.main, () => {
+    ann = sign_up("ann")
+    for name in ["x".repeat(201), "%C3%A9".repeat(101)] {
+      reply = scenes.upload(ann, name, file_of([1]))
+      expect reply.status() == 400 and reply.text_at("field") == "name"
+      expect reply.text_at("message").contains("200 bytes")
+      expect ann.get("/recordings/{name}").status() == 404
+      expect ann.delete("/recordings/{name}").status() == 404
+    }
+
+    expect stored_rows("recordings").is_empty()
+    expect scenes.upload(ann, "x".repeat(200), file_of([1])).status() == 201
+    expect scenes.file_names().size == 1
+  })
+}
+
+test "a name is refused if a part between backslashes or semicolons is . or .." {
+  scenarios.run(main.main, () => {
+    ann = sign_up("ann")
+    for name in [`a\..\b`, `..\x`, "..;x", ".;x", "a;.."] {
+      reply = scenes.upload(ann, name.percent_encode(), file_of([1]))
+      expect reply.status() == 400 and reply.text_at("error") == "odd_path"
+    }
+
+    for name in [`a\b`, "a..b", "take;2"] {
+      expect scenes.upload(ann, name.percent_encode(), file_of([1])).status() == 201
+    }
+  })
+}
