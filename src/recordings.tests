@@ -186,3 +186,24 @@ test "a name is refused if a part between backslashes or semicolons is . or .." 
     }
   })
 }
+
+test "an upload is accepted or refused just as the rule for names says" {
+  set_time_limit(120s)
+  pieces: List<Text> = ["x", "x".repeat(199), "é".repeat(50), ".", `\`, ";"]
+  pairs = pieces.flat_map(first => pieces.map(second => first + second))
+  triples = pairs.flat_map(pair => pieces.map(third => pair + third))
+  scenarios.run(main.main, () => {
+    ann = sign_up("ann")
+    for name in pieces + pairs + triples {
+      reply = scenes.upload(ann, name.percent_encode(), file_of([1]))
+      if name.replace(`\`, ";").split(';').any(part => part == "." or part == "..") {
+        expect reply.status() == 400 and reply.text_at("error") == "odd_path"
+      } else if name.size > 200 {
+        expect reply.status() == 400 and reply.text_at("field") == "name"
+      } else {
+        expect reply.status() == 201 and reply.text_at("name") == name
+        expect ann.delete("/recordings/{name.percent_encode()}").status() == 204
+      }
+    }
+  })
+}
