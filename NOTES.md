@@ -25,8 +25,10 @@ None.
 ## Other rules
 - Anyone who can reach the server may sign up. A recording or a run is private to its engineer. The
   quota and the turns are for each account, and nothing limits all accounts together.
-- A recording's name has up to 200 bytes, and a longer one gets 404. It has no slash or ASCII control
-  character, and isn't `.` or `..`.
+- A recording's name has up to 200 bytes. Uploading under a longer one gets 400 with the field `name`,
+  and downloading or deleting it gets 404. An address of over about 8 KB gets 414 first.
+- A name has no slash or ASCII control character. Split at each backslash and semicolon, it has no
+  part that's `.` or `..`. Others get 400 `odd_path`, so `a\..\b` and `.;x` do, and `a..b` doesn't.
 - To replace a recording with another file, delete it first, even if it's damaged on the disk.
 - A damaged recording's download gets 503 if the damage is near its start. If it's further in, the
   download gets 200 and is cut off, with no wrong byte.

@@ -33,7 +33,7 @@ pub fn view(shown: Description) -> RecordingView {
   RecordingView { name: shown.name, sample_rate, sample_count, sha256: shown.sha256 }
 }
 
-fn upload(caller: SignedIn<Text>, edit out: http.Stream, name: RecordingName, request: Request) {
+fn upload(caller: SignedIn<Text>, edit out: http.Stream, name: Str, request: Request) {
   // With Upload's claims, these say that the header that's stored beside the file is the file's
   // first twelve bytes.
   claim before Recording.of(header, _) {
@@ -42,6 +42,9 @@ fn upload(caller: SignedIn<Text>, edit out: http.Stream, name: RecordingName, re
 
   claim Upload.begin.calls.size <= 1
   claim never uses http.Stream.next_chunk except [Upload.begin, Upload.next]
+
+  // As the parameter's type, RecordingName would give 404.
+  _ = error.check_field("name", RecordingName.of(name), "must have 1 to 200 bytes")
 
   _under_way = Uploads.begin(caller.id)
   var body = Upload.begin(edit out, request)
