@@ -75,21 +75,18 @@ test "a recording that fills the quota can be sent again, and mended" {
   })
 }
 
-type Damage =
-  | flipped_bit(from_start: u16)
-  | flipped_bit_near_end(u8)
-  | cut_short(u16)
-  | extended(u8)
-  | swapped
-  | missing
+type Damage = flipped_bit | flipped_bit_near_end | cut_short | extended | swapped | missing
 
-fn Bench.suffer(self, damage: Damage) {
+// `offset` says how far from the file's start or end the damage is.
+fn Bench.suffer(self, damage: Damage, offset: u16) {
   stored = @stored()
+  from_start = offset % stored.size
+  from_end = stored.size - 1 - from_start
   match damage {
-    :flipped_bit(at) => @flip_bit(at % stored.size)
-    :flipped_bit_near_end(back) => @flip_bit(stored.size - 1 - back % stored.size)
-    :cut_short(lost) => write_file(@path, stored[..stored.size - 1 - lost % stored.size])
-    :extended(byte) => write_file(@path, stored + [byte])
+    :flipped_bit => @flip_bit(from_start)
+    :flipped_bit_near_end => @flip_bit(from_end)
+    :cut_short => write_file(@path, stored[..from_end])
+    :extended => write_file(@path, stored + [0])
     :missing => remove_file(@path)
     :swapped => {
       before = file_names()
@@ -122,19 +119,19 @@ table Length | count: Size {
 
 test "after any damage, even while it's sent again, a 200 means that the recording is sound" (
   length: Length,
-  damage: Damage,
-  is_during_upload: Bool,
-  has_pending_run: Bool,
+  offset: u16,
 ) {
   set_time_limit(5m)
+  (damage, is_during_upload, has_pending_run) =
+    (each(Damage.all), each(false, true), each(false, true))
   with_bench(length.count, bench => {
     if has_pending_run { bench.start_stuck_run() }
-    if not is_during_upload { bench.suffer(damage) }
+    if not is_during_upload { bench.suffer(damage, offset) }
 
     last = bench.file.size - 1
     _ = begin_upload(bench.ann, bench.file.size)
     _ = write_bytes("raw", bench.file[..last], 1s)
-    if is_during_upload { bench.suffer(damage) }
+    if is_during_upload { bench.suffer(damage, offset) }
     expect has_status(write_bytes("raw", bench.file[last..], 1s), 200)
 
     expect bench.downloads_whole()
