@@ -154,6 +154,20 @@ test "a run waits for disk space only while its own engineer's upload is using s
   })
 }
 
+test "a run waits for file descriptors only while its engineer is uploading" {
+  set_time_limit(120s)
+  is_uploading = each(false, true)
+  with_bench(bench => {
+    if is_uploading { begin_slow_upload(bench.ann, 1000, sent: 100) }
+
+    // Hundreds of unfinished uploads would do this. These answers outlast the scene.
+    for _ in 0..1000 { Disk.open.answer_next(:failed(:too_many)) }
+    path = run_noise(bench.ann)
+    if is_uploading { trickle(minutes: 30) } else { wait(30m) }
+    expect status_of(bench.ann, path) == if is_uploading { "pending" } else { "failed" }
+  })
+}
+
 type Minutes = Int where 1 <= it <= 20
 data Phase { is_readable: Bool, minutes: Minutes }
 
