@@ -64,7 +64,8 @@ None.
 - A run is held up if its results fit beside what's stored, but its engineer's unfinished uploads
   leave no room to save them. It stays pending however long those last, and keeps no place while it
   waits. It repeats its work at each try, and waits under ten minutes before it queues for the next.
-  A try that finds too little disk space counts as held up whenever its engineer is uploading.
+  A try that runs out of disk space or file descriptors counts as held up whenever its engineer is
+  uploading.
 - A run fails with `server_error` after ten failed tries, not counting those that were held up. While
   the disk is too full to save anything, it stays pending.
 - An engineer may have 10,000 recordings, 10,000 runs and 10,000 runs waiting, and gets 409 past

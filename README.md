@@ -242,8 +242,8 @@ Only tested:
   and the JSON replies.
 - That an upload or a run survives crashes, power failures and a full disk, and that a run never has
   half of its results.
-- That a run waits for your unfinished uploads, whether they crowd the quota or the disk, and still
-  fails if its results don't fit or ten tries fail for other reasons.
+- That a run waits for your unfinished uploads, whether they use up the quota, the disk or the file
+  descriptors, and still fails if its results don't fit or ten tries fail for other reasons.
 - That no route, including the lists and the quota, shows anything of one engineer's to another.
 - On the built server, by test/run.stet: the largest recording, the longest echo path, and that one
   engineer's backlog doesn't hold up another.

@@ -1,5 +1,6 @@
-// Uploads that are still arriving, which can leave no room for their engineer's results.
+// Uploads that are still arriving, which can hold up their engineer's runs.
 import error
+import system
 
 // Every core has to share one value.
 pub locked port Uploads = UnderWay { begin, end, has_any }
@@ -22,9 +23,12 @@ fn UnderWay.end(edit self, id: Int) { _ = @owners.swap_remove(id) }
 
 fn UnderWay.has_any(self, owner: Str) -> Bool { @owners.any((_, uploader) => uploader == owner) }
 
-// Whether the owner's unfinished uploads may be why server/attachments refused a file of theirs.
+// Whether the owner's unfinished uploads may be why a file of theirs couldn't be read or saved.
 pub fn may_explain(refusal: error.Error, owner: Str) -> Bool {
-  if refusal.cause is :full { return Uploads.has_any(owner) }
+  // Each takes disk space and file descriptors.
+  if refusal.cause is :full or system.fs_error_of(refusal) is some(:too_many) {
+    return Uploads.has_any(owner)
+  }
 
   // The library won't let them add up to more than the quota. That refusal has no code of its own.
   refusal.status == 503 and refusal.operator_message().contains("unfinished uploads")

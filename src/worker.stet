@@ -45,8 +45,24 @@ pub fn add_to(edit router: http.Router<Text>, quota: Size) {
   }
 
   database.background(edit router, operator => {
-    RunQueue {}.run_calls(database, :exact, job => try_run(operator, job, quota), options)
+    RunQueue {}.run_calls(database, :exact, job => take_turn(operator, job, quota), options)
   })
+}
+
+// A try that's held up fails like any other, so that the run leaves its place, but it doesn't count
+// toward `max_tries`. `jobs.again_in` would make the queue forget the tries that really failed.
+fn take_turn(operator: Operator, job: jobs.Job<RunKey>, quota: Size) {
+  key = job.value
+  try_run(operator, job, quota) catch failure {
+    if unfinished.may_explain(failure, key.owner) {
+      database.change(rules.no_caller(), (state, tx) => {
+        tx.allow_when_full()
+        edit_pending(edit state, edit tx, operator, key, pending => pending.held_up_tries += 1)
+      })
+    }
+
+    fail failure
+  }
 }
 
 // This can be repeated after a crash, so it does nothing unless the run is still pending.
@@ -61,7 +77,7 @@ fn try_run(operator: Operator, job: jobs.Job<RunKey>, quota: Size) {
     }
   }
 
-  claim before save(_, saved_key, saved) {
+  claim before save(_, saved_key, saved, _) {
     saved_key == job.value and last cancel_echo returned some(made) and made == saved
   }
 
@@ -84,20 +100,13 @@ fn try_run(operator: Operator, job: jobs.Job<RunKey>, quota: Size) {
   }
 
   outcome = finished else return
-  save(operator, key, outcome) catch failure {
-    match failure {
-      HeldUp(held_up) => put_off(operator, key, held_up, quota)
-      error.Error { code: "over_quota", .. } => give_up(operator, key, :over_quota)
-      error.Error(other) => fail other
-    }
+  save(operator, key, outcome, quota) catch error.Error { code: "over_quota", .. } {
+    give_up(operator, key, :over_quota)
   }
 }
 
-// Results of this size were refused, and the engineer's unfinished uploads may be why.
-data HeldUp { size: Size, refusal: error.Error }
-
 // All three files are saved in one change, so a run never has just some.
-fn save(operator: Operator, key: RunKey, outcome: Outcome) {
+fn save(operator: Operator, key: RunKey, outcome: Outcome, quota: Size) {
   claim before attachments.create_many(contents: contents) {
     contents.size == 3
       and contents[0] == outcome.residual_file
@@ -124,28 +133,26 @@ fn save(operator: Operator, key: RunKey, outcome: Outcome) {
       })
     },
   ) catch refusal {
-    if not unfinished.may_explain(refusal, key.owner) { fail refusal }
+    // The library refuses for the uploads' sake before it looks at what's stored.
     size = outcome.residual_file.size + report_file.size + echo_path_file.size
-    fail HeldUp { size, refusal }
+    if unfinished.may_explain(refusal, key.owner) and not would_fit(operator, key, size, quota) {
+      fail error.forbidden(code: "over_quota")
+    }
+
+    fail refusal
   }
 }
 
-// Fails this try without counting it, so that the run leaves its place and is tried again. But if
-// the results wouldn't fit even without the uploads, it ends the run.
-//
-// `jobs.again_in` would make the queue forget the tries that really failed.
-fn put_off(operator: Operator, key: RunKey, held_up: HeldUp, quota: Size) {
-  fits = database.change(rules.no_caller(), (state, tx) => {
-    tx.allow_when_full()
-    edit_pending(edit state, edit tx, operator, key, pending => pending.held_up_tries += 1)
+// Whether a run's results of this size would fit beside what its engineer has stored. It saves
+// nothing, but only a change can see how much that is.
+fn would_fit(operator: Operator, key: RunKey, size: Size, quota: Size) -> Bool {
+  database.change(rules.no_caller(), (state, tx) => {
+    tx.act_for(operator, key.owner)
+    added = size - bytes_freed_by_ending(state, access.writer_for(tx), key.id)
 
     // As in the library, a change that adds nothing fits even a quota that has been lowered.
-    added = held_up.size - bytes_freed_by_ending(state, access.writer_for(tx), key.id)
     added <= max(quota - tx.files.bytes_used_by(key.owner), 0)
   })
-
-  if fits { fail held_up.refusal }
-  give_up(operator, key, :over_quota)
 }
 
 // The size of the files that only this run still holds, since their recordings were deleted.
