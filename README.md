@@ -162,15 +162,17 @@ as in a silence.
 
 A block is 256 samples, and the last may be shorter. A talker is detected in it if the microphone's
 peak in it is over F, and over T times the far end's peak in it and the L − 1 samples before
-(Geigel's detector). That block and the H after it are flagged as double-talk, and one that's flagged
+(Geigel's detector). So while the far end is silent, any sound over F is a talker, and by default that
+includes hiss of ±1. That block and the H after it are flagged as double-talk, and one that's flagged
 without a detection of its own is *held*. The echo is still subtracted in a flagged block, but w
 doesn't change, and doesn't fade.
 
 blocks.csv has `block`, `first_sample`, `sample_count`, `start_seconds`, `microphone_energy`,
 `residual_energy`, `erle_db`, `double_talk` and `held`. An energy is a sum of squared samples, as
 they're stored. ERLE is 10·log10(microphone energy / residual energy), and `undefined` if the
-microphone is silent. A silent residual counts as an energy of 1. A run's `summary` has the ERLE of
-all its unflagged blocks together, or null if that's undefined.
+microphone is silent, which means that every sample is exactly 0, whatever F is. A silent residual
+counts as an energy of 1, so a very quiet block gets a low ERLE even when it's cancelled perfectly. A
+run's `summary` has the ERLE of all its unflagged blocks together, or null if that's undefined.
 
 echo_path.csv has w as it stood after the last sample, in L rows of `tap`, `lag` and `coefficient`.
 Tap 0 weighs the newest far-end sample, a lag is tap + D, and a coefficient has six decimal places.
