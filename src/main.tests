@@ -77,3 +77,11 @@ test "an old session needs the password to delete the account" {
     expect ann.call("DELETE", "/me", `{"password":"ann password"}`).status() == 204
   })
 }
+
+test "logging out ends only that session" {
+  with_server(() => {
+    (first, second) = (sign_up("ann"), log_in("ann"))
+    expect first.post("/logout", "").status() == 204
+    expect first.get("/runs").status() == 401 and second.get("/runs").status() == 200
+  })
+}

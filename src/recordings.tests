@@ -207,3 +207,20 @@ test "an upload is accepted or refused just as the rule for names says" {
     }
   })
 }
+
+test "a lowered quota keeps what's stored, and refuses more until there's room" {
+  scenarios.run(main.main, () => {
+    (ann, file) = (sign_up("ann"), file_of(List.filled(1000, i16(1))))
+    expect scenes.upload(ann, "a", file).status() == 201
+
+    kill()
+    start(["QUOTA_BYTES=1000"])
+    expect ann.get("/recordings/a").bytes() == file
+    expect scenes.upload(ann, "a", file).status() == 200
+    refused = scenes.upload(ann, "b", file_of([1]))
+    expect refused.status() == 403 and refused.text_at("error") == "over_quota"
+
+    expect ann.delete("/recordings/a").status() == 204
+    expect scenes.upload(ann, "b", file_of([1])).status() == 201
+  })
+}
