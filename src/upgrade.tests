@@ -11,11 +11,6 @@ import ./scenes { echo_path_of, log_in, usual_json, wait_for }
 
 with scenarios
 
-// This is from before runs had optional settings or an echo path. Its runs are of `scenes.usual`.
-const old_data = embed "old_data/"
-const done_run = "/runs/0668a13e09ec485ca51b5de43f4204fc"
-const pending_run = "/runs/0668a13e0b2c98bd02edb26fbf48d314"
-
 fn with_data(folder: [(Str, [u8])], settings: [Str] = [], scene: fn(TestClient)) {
   paths = folder.map(((name, _)) => "data/{name}")
   var files = List<(Str, [u8])>()
@@ -23,8 +18,13 @@ fn with_data(folder: [(Str, [u8])], settings: [Str] = [], scene: fn(TestClient))
   scenarios.run(main.main, settings: settings, files: files, () => scene(log_in("ann")))
 }
 
-// Expects what the old server gave for these recordings.
-fn expect_old_results(client: TestClient, path: Str) {
+// This is from before runs had optional settings or an echo path. Its runs are of `scenes.usual`.
+const data_before_echo_paths = embed "data_before_echo_paths/"
+const done_run = "/runs/0668a13e09ec485ca51b5de43f4204fc"
+const pending_run = "/runs/0668a13e0b2c98bd02edb26fbf48d314"
+
+// Expects what that release gave for these recordings.
+fn expect_results_before_echo_paths(client: TestClient, path: Str) {
   shown = wait_for(client, path, "done")
   expect shown.json_at("settings") == usual_json
   expect shown.int_at("summary.blocks") == 3 and shown.int_at("summary.double_talk_blocks") == 1
@@ -39,9 +39,9 @@ fn expect_old_results(client: TestClient, path: Str) {
   ]
 }
 
-test "a run that the old server finished keeps its results, and has no echo path" {
-  with_data(old_data, ann => {
-    expect_old_results(ann, done_run)
+test "a run that was done before echo paths keeps its results, and has no echo path" {
+  with_data(data_before_echo_paths, ann => {
+    expect_results_before_echo_paths(ann, done_run)
     expect ann.get(done_run).json_at("summary.strongest_lag") == "null"
     reply = ann.get("{done_run}/echo_path.csv")
     expect reply.status() == 409 and reply.text_at("error") == "no_echo_path"
@@ -49,20 +49,20 @@ test "a run that the old server finished keeps its results, and has no echo path
   })
 }
 
-test "a run that the old server left pending gets the same results, and an echo path" {
-  with_data(old_data, ann => {
-    expect_old_results(ann, pending_run)
+test "a run that was pending before echo paths gets the same results, and an echo path" {
+  with_data(data_before_echo_paths, ann => {
+    expect_results_before_echo_paths(ann, pending_run)
     rows = echo_path_of(ann, pending_run)
     expect rows.size == 8 and rows[2].starts_with("2,2,0.2") and rows[5].starts_with("5,5,-0.12")
     expect ann.get(pending_run).int_at("summary.strongest_lag") == 2
   })
 }
 
-test "a run that the old server left pending fails if there's no room for its echo path" {
+test "a run that was pending before echo paths fails if there's no room for its echo path" {
   // That's just enough for the two recordings, and both runs' residuals and reports.
-  with_data(old_data, ["QUOTA_BYTES={4 * 1212 + 2 * 47}"], ann => {
+  with_data(data_before_echo_paths, ["QUOTA_BYTES={4 * 1212 + 2 * 47}"], ann => {
     expect wait_for(ann, pending_run, "failed").text_at("failure") == "over_quota"
-    expect_old_results(ann, done_run)
+    expect_results_before_echo_paths(ann, done_run)
   })
 }
 
