@@ -1,13 +1,13 @@
 // Starts the server on data from earlier releases.
 //
 // Each folder is the one that its server left in a scene, without the zeros that it sets aside for
-// later writes. Ann has two runs with the same settings and recordings, and a talker in the second
-// block. One is done, and the server was killed while the other was pending.
+// later writes. Ann has two runs with the same settings and recordings. One is done, and the server
+// was killed while the other was pending. Her password works only in a scene.
 import codec
 import sha256
-import server/scenarios { TestClient }
+import server/scenarios { TestClient, read_file_bytes, write_file }
 import ./main
-import ./scenes { echo_path_of, log_in, usual_json, wait_for }
+import ./scenes { echo_path_of, file_of, log_in, upload, usual_json, wait_for }
 
 with scenarios
 
@@ -90,5 +90,45 @@ test "runs from before leakage have the results that they had then, whether done
       "0,1,0.000007", "1,2,0.249971", "2,3,0.000005", "3,4,-0.000031", "4,5,-0.124961",
       "5,6,-0.000022", "6,7,0.000031", "7,8,0.000001",
     ]
+  })
+}
+
+// This is from the release that saved `is_damaged` in every Recording. A bit of "far" is flipped,
+// and it's marked as damaged, since an upload that would have mended it was over the quota.
+const data_with_is_damaged = embed "data_with_is_damaged/"
+const damaged_copy = "data/blobs/777d3eba52a9c47f0d934216e4de6c02"
+
+fn restore_damaged_copy() {
+  var stored = read_file_bytes(damaged_copy) else panic("the data has that file")
+  stored[14] ^= 1
+  write_file(damaged_copy, stored)
+}
+
+test "a recording that was saved with is_damaged is mended when it's sent again" {
+  with_data(data_with_is_damaged, ann => {
+    file = file_of([100, 100, 100])
+    expect ann.get("/recordings/far").status() == 503
+    expect upload(ann, "far", file).status() == 200 and ann.get("/recordings/far").bytes() == file
+    expect ann.get("/recordings/mic").bytes() == file_of([80, 80, 80])
+  })
+}
+
+test "a recording that was saved with is_damaged, and then restored, needs no second copy" {
+  with_data(data_with_is_damaged, ["QUOTA_BYTES=40"], ann => {
+    restore_damaged_copy()
+    expect upload(ann, "far", file_of([100, 100, 100])).status() == 200
+  })
+}
+
+test "runs that were saved with is_damaged have the same results, whether done or pending" {
+  path = each("/runs/0668a13e09f41811274708e4e1afe96a", "/runs/0668a13e0ae648b3a3bc574f9fc825ba")
+  with_data(data_with_is_damaged, ann => {
+    restore_damaged_copy()
+    expect wait_for(ann, path, "done").json_at("summary")
+      == `{"blocks":1,"double_talk_blocks":0,"erle_db":3.34,"strongest_lag":0}`
+    expect ann.get("{path}/residual").bytes() == file_of([80, 40, 30])
+    expect ann.get("{path}/blocks.csv").body.lines()[1..]
+      == ["0,0,3,0.000000,19200,8900,3.34,false,false"]
+    expect echo_path_of(ann, path) == ["0,0,0.525000"]
   })
 }
