@@ -1,9 +1,8 @@
 import ./signals {
-  echo_of, is_rounding_of, noise, plain_detections, plain_flags, plain_residual, silence,
+  echo_of, is_rounding_of, noise, plain_detections, plain_flags, plain_residual, silence, usual,
   with_talker,
 }
 
-const usual = Settings { filter_length: 8, step_size: 0.5, double_talk_threshold: 0.5 }
 const never_frozen = Settings { ..usual, double_talk_threshold: 1e9 }
 
 fn after_silence(settings: Settings) -> Canceller {

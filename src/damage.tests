@@ -5,7 +5,7 @@ import server/scenarios {
 }
 import ./main
 import ./scenes {
-  begin_upload, file_names, file_of, has_status, run_body, send_head, sign_up, upload, wait_for,
+  begin_upload, file_names, file_of, finish_run, has_status, send_head, sign_up, start_run, upload,
 }
 import ./signals { noise }
 
@@ -34,10 +34,6 @@ fn Bench.send_again(self) -> scenarios.Reply { upload(@ann, "far", @file) }
 
 fn Bench.downloads_whole(self) -> Bool { @ann.get("/recordings/far").bytes() == @file }
 
-fn Bench.start_run(self) -> Text {
-  "/runs/{@ann.post("/runs", run_body("far", "far")).text_at("id")}"
-}
-
 test "sending a damaged recording again mends it" {
   set_time_limit(120s)
   at = each(1000, 300_000)
@@ -62,7 +58,7 @@ test "sending a damaged recording again mends it" {
     kill()
     start([])
     expect bench.downloads_whole()
-    _ = wait_for(ann, bench.start_run(), "done")
+    _ = finish_run(ann, microphone: "far")
   })
 }
 
@@ -106,7 +102,7 @@ fn Bench.start_stuck_run(self) {
     if not @path.ends_with(name) { remove_file("data/blobs/{name}") }
   }
 
-  expect @ann.post("/runs", run_body("far", "mic")).status() == 202
+  _ = start_run(@ann)
 }
 
 // The library stores a file in pieces of 64 KiB.
@@ -135,7 +131,7 @@ test "after any damage, even while it's sent again, a 200 means that the recordi
     expect has_status(write_bytes("raw", bench.file[last..], 1s), 200)
 
     expect bench.downloads_whole()
-    _ = wait_for(bench.ann, bench.start_run(), "done")
+    _ = finish_run(bench.ann, microphone: "far")
   })
 }
 

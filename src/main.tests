@@ -3,7 +3,7 @@ import server/access_test { Customer }
 import server/request_search
 import server/scenarios { anonymous, day, wait }
 import server/two_worlds
-import ./scenes { file_of, log_in, run_body, sign_up, upload, wait_for }
+import ./scenes { file_of, finish_run, log_in, run_body, sign_up, upload }
 
 with scenarios
 
@@ -14,8 +14,7 @@ fn set_up_customer(name: Str) -> Customer {
   (owner, spare) = (sign_up(name), log_in(name))
   expect upload(owner, "{name}-far", file_of([100, 50])).status() == 201
   expect upload(owner, "{name}-mic", file_of([20, 10])).status() == 201
-  id = owner.post("/runs", run_body("{name}-far", "{name}-mic")).text_at("id")
-  _ = wait_for(owner, "/runs/{id}", "done")
+  _ = finish_run(owner, far_end: "{name}-far", microphone: "{name}-mic")
   Customer { people: [owner], leavers: [(spare, spare.new_request("POST", "/logout", ""))] }
 }
 
@@ -57,8 +56,7 @@ test "nobody else's uploads, runs, pages or quota depend on Ann's" {
 
     expect bo.post("/runs", run_body("prototype", "bo-mic")).status() == 400
     expect upload(bo, "prototype", file).status() == 201
-    path = "/runs/{bo.post("/runs", run_body("prototype", "bo-mic")).text_at("id")}"
-    _ = wait_for(bo, path, "done")
+    path = finish_run(bo, far_end: "prototype", microphone: "bo-mic")
     worlds.also_get([
       "/recordings?limit=1",
       "/runs?limit=1",

@@ -2,30 +2,16 @@
 import server/scenarios { TestClient }
 import ./canceller { Settings }
 import ./main
-import ./scenes { ann_with, blocks_where, echo_path_of, run_body, samples_of, start_run, wait_for }
-import ./signals { late_echo_of, noise, silence }
+import ./scenes {
+  ann_with, blocks_where, echo_path_of, finish_run, flagged_blocks, path_of, residual_of, run_body,
+  wait_for,
+}
+import ./signals { late_echo_of, noise, one_tap, silence }
 
 with scenarios
 
-const one_tap = Settings { filter_length: 1, step_size: 1.0, double_talk_threshold: 0.5 }
-
 // A block at each of these levels.
 fn blocks_of(levels: [i16]) -> List<i16> { levels.flat_map(level => List.filled(256, level)) }
-
-// Returns the run's path once it's done.
-fn finish_run(client: TestClient, settings: Settings) -> Text {
-  path = start_run(client, settings)
-  _ = wait_for(client, path, "done")
-  path
-}
-
-fn residual_of(client: TestClient, path: Str) -> List<i16> {
-  samples_of(client.get("{path}/residual").bytes())
-}
-
-fn flagged_blocks(client: TestClient, path: Str) -> List<Int> {
-  blocks_where(client, path, "double_talk", "true")
-}
 
 // As JSON.
 fn strongest_lag_of(client: TestClient, path: Str) -> Text {
@@ -162,8 +148,7 @@ test "leakage fades the coefficients before each step is added" {
     expect echo_path_of(ann, leaky) == ["0,0,0.525000"]
 
     for optional in [`"regularization": 100`, `"regularization": 100, "leakage": 0`] {
-      accepted = ann.post("/runs", run_body("far", "mic", "1", "1", "1", optional))
-      plain = "/runs/{accepted.text_at("id")}"
+      plain = path_of(ann.post("/runs", run_body("far", "mic", "1", "1", "1", optional)))
       expect wait_for(ann, plain, "done").json_at("settings.leakage") == "0"
       expect residual_of(ann, plain) == [80, 40, 20]
       expect echo_path_of(ann, plain) == ["0,0,0.700000"]

@@ -3,9 +3,10 @@ import sha256
 import server/scenarios { TestClient }
 import ./main
 import ./scenes {
-  ann_with, echo_path_of, file_of, run_body, sign_up, start_run, upload, usual_json, wait_for,
+  ann_with, echo_path_of, file_of, finish_run, path_of, report_of, run_body, sign_up, start_run,
+  upload, usual_json, wait_for,
 }
-import ./signals { silence }
+import ./signals { one_tap, silence }
 
 with scenarios
 
@@ -15,7 +16,7 @@ test "a run shows what it was asked to do, until it's deleted" {
     accepted = ann.post("/runs", run_body("far", "mic"))
     expect accepted.status() == 202 and accepted.text_at("status") == "pending"
 
-    path = "/runs/{accepted.text_at("id")}"
+    path = path_of(accepted)
     shown = ann.get(path)
     expect shown.text_at("far_end.name") == "far" and shown.int_at("microphone.sample_count") == 2
     expect shown.json_at("settings") == usual_json
@@ -33,7 +34,7 @@ test "each optional setting may be at either end of its range" {
 
   scenarios.run(main.main, () => {
     ann = ann_with([1, 2, 3], [1, 2])
-    path = "/runs/{ann.post("/runs", run_body("far", "mic", optional: optional)).text_at("id")}"
+    path = path_of(ann.post("/runs", run_body("far", "mic", optional: optional)))
     expect wait_for(ann, path, "done").json_at("settings").ends_with(",{optional}}")
   })
 }
@@ -166,9 +167,7 @@ fn with_steady_run(scene: fn(TestClient, Str)) {
     ann = sign_up("ann")
     expect upload(ann, "far", steady_file(1000)).status() == 201
     expect upload(ann, "mic", steady_file(400)).status() == 201
-    path = start_run(ann, Settings { filter_length: 1, step_size: 1.0, double_talk_threshold: 0.5 })
-    _ = wait_for(ann, path, "done")
-    scene(ann, path)
+    scene(ann, finish_run(ann, one_tap))
   })
 }
 
@@ -177,7 +176,7 @@ test "a run's residual and report are at its recordings' rate" {
     expect ann.get("{path}/residual").bytes() == file_of([400] + silence(599), rate: 44_100)
     expect ann.get(path).json_at("summary.erle_db") == "27.78"
     expect echo_path_of(ann, path) == ["0,0,0.400000"]
-    expect ann.get("{path}/blocks.csv").body.lines()[1..] == [
+    expect report_of(ann, path) == [
       "0,0,256,0.000000,40960000,160000,24.08,false,false",
       "1,256,256,0.005805,40960000,0,76.12,false,false",
       "2,512,88,0.011610,14080000,0,71.49,false,false",

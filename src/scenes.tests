@@ -2,6 +2,7 @@
 import io
 import server/scenarios { Reply, TestClient, anonymous, as_user, becomes_true, write_bytes }
 import ./canceller { Settings }
+import ./signals { usual }
 
 pub fn sign_up(name: Str) -> TestClient {
   as_user(name).with_login(anonymous().post("/join", "name={name}&password={name}+password", :form))
@@ -69,10 +70,7 @@ pub fn ann_with(far_end: [i16], microphone: [i16]) -> TestClient {
   ann
 }
 
-// What `run_body` asks for by default.
-pub const usual = Settings { filter_length: 8, step_size: 0.5, double_talk_threshold: 0.5 }
-
-// How a run shows those.
+// How a run shows the `usual` settings, which are also what `run_body` asks for by default.
 pub const usual_json = `{"filter_length":8,"step_size":0.5,"double_talk_threshold":0.5,`
   + `"regularization":1,"noise_floor":0,"hangover_blocks":0,"delay":0,"leakage":0}`
 
@@ -87,9 +85,19 @@ fn optional_settings(settings: Settings) -> List<(Text, Text, Text)> {
   ]
 }
 
-// Starts a run over "far" and "mic", and returns its path. It leaves out each optional setting
-// that has its default.
-pub fn start_run(client: TestClient, settings: Settings = usual) -> Text {
+// The path of the run that this reply accepted.
+pub fn path_of(accepted: Reply) -> Text {
+  expect accepted.status() == 202
+  "/runs/{accepted.text_at("id")}"
+}
+
+// Starts a run, and returns its path. It leaves out each optional setting that has its default.
+pub fn start_run(
+  client: TestClient,
+  settings: Settings = usual,
+  far_end: Str = "far",
+  microphone: Str = "mic",
+) -> Text {
   var optional = List<Text>()
   for (name, value, default_value) in optional_settings(settings) {
     if value != default_value { optional.push("\"{name}\": {value}") }
@@ -97,21 +105,42 @@ pub fn start_run(client: TestClient, settings: Settings = usual) -> Text {
 
   Settings { filter_length, step_size, double_talk_threshold, .. } = settings
   body = run_body(
-    "far",
-    "mic",
+    far_end,
+    microphone,
     "{filter_length}",
     "{step_size}",
     "{double_talk_threshold}",
     optional.join(", "),
   )
-  reply = client.post("/runs", body)
-  expect reply.status() == 202
-  "/runs/{reply.text_at("id")}"
+  path_of(client.post("/runs", body))
 }
 
+pub fn status_of(client: TestClient, path: Str) -> Text { client.get(path).text_at("status") }
+
 pub fn wait_for(client: TestClient, path: Str, status: Str) -> Reply {
-  expect becomes_true(30m, () => client.get(path).text_at("status") == status)
+  expect becomes_true(30m, () => status_of(client, path) == status)
   client.get(path)
+}
+
+// Starts a run, and returns its path once it's done.
+pub fn finish_run(
+  client: TestClient,
+  settings: Settings = usual,
+  far_end: Str = "far",
+  microphone: Str = "mic",
+) -> Text {
+  path = start_run(client, settings, far_end, microphone)
+  _ = wait_for(client, path, "done")
+  path
+}
+
+pub fn residual_of(client: TestClient, path: Str) -> List<i16> {
+  samples_of(client.get("{path}/residual").bytes())
+}
+
+// The rows of a run's report, after its header.
+pub fn report_of(client: TestClient, path: Str) -> List<Text> {
+  client.get("{path}/blocks.csv").body.lines()[1..].map(line => "{line}")
 }
 
 // The numbers of the blocks whose row in a run's report has `cell` in this column.
@@ -119,6 +148,10 @@ pub fn blocks_where(client: TestClient, path: Str, column: Str, cell: Str) -> Li
   rows = client.get("{path}/blocks.csv").body.lines().map(line => line.split(',').list())
   at = rows[0].find(column) else panic("the report has that column")
   rows[1..].filter(row => row[at] == cell).map(row => row[0].to_int() else panic("that's a number"))
+}
+
+pub fn flagged_blocks(client: TestClient, path: Str) -> List<Int> {
+  blocks_where(client, path, "double_talk", "true")
 }
 
 // The rows of a run's echo path, after its header.

@@ -1,6 +1,11 @@
-// Signals for the tests, and a slow, plain canceller to compare the real one with.
+// Signals and settings for the tests, and a slow, plain canceller to compare the real one with.
 import random
 import ./canceller { Settings }
+
+pub const usual = Settings { filter_length: 8, step_size: 0.5, double_talk_threshold: 0.5 }
+
+// With these, a run's results can be worked out by hand.
+pub const one_tap = Settings { filter_length: 1, step_size: 1.0, double_talk_threshold: 0.5 }
 
 pub fn noise(count: Size, peak: Int, seed: u64 = 1) -> List<i16> {
   var rng = random.new(seed), samples = List<i16>()

@@ -3,9 +3,12 @@ import server/scenarios {
   TestClient, becomes_true, close, main_host, read_file_bytes, remove_file, server_log, wait,
   write_file, write_bytes,
 }
+import ./canceller { Settings }
 import ./main
-import ./scenes { begin_upload, file_names, file_of, run_body, sign_up, upload, wait_for }
-import ./signals { noise, silence }
+import ./scenes {
+  begin_upload, file_names, file_of, sign_up, start_run, status_of, upload, wait_for,
+}
+import ./signals { noise, silence, usual }
 
 with scenarios
 
@@ -23,10 +26,9 @@ fn trickle(minutes: Size) {
 
 // Runs the recording "noise" against itself, and returns the run's path.
 fn run_noise(client: TestClient) -> Text {
-  "/runs/{client.post("/runs", run_body("noise", "noise", "16", "0.5", "9")).text_at("id")}"
+  settings = Settings { ..usual, filter_length: 16, double_talk_threshold: 9.0 }
+  start_run(client, settings, far_end: "noise", microphone: "noise")
 }
-
-fn status_of(client: TestClient, path: Str) -> Text { client.get(path).text_at("status") }
 
 test "a run waits for a slow upload, and then has its usual results" {
   set_time_limit(5m)
@@ -93,7 +95,7 @@ test "runs that are held up keep no place" {
     expect upload(ann, "short", file_of([1])).status() == 201
     bench.crowd_quota()
     held_up = List.filled_by(5, _ => run_noise(ann))
-    short = "/runs/{ann.post("/runs", run_body("short", "short")).text_at("id")}"
+    short = start_run(ann, far_end: "short", microphone: "short")
     wait(1s)
     expect status_of(ann, short) == "done"
       and held_up.all(path => status_of(ann, path) == "pending")
@@ -115,9 +117,7 @@ test "a slow upload never changes whether a run fits, even by a sample" {
 
     // The filler stays unreadable, which keeps the other run pending.
     for name in file_names() { remove_file("data/blobs/{name}") }
-    if holder is :other_run {
-      expect ann.post("/runs", run_body("noise", "filler")).status() == 202
-    }
+    if holder is :other_run { _ = start_run(ann, far_end: "noise", microphone: "filler") }
 
     path = run_noise(ann)
     if holder is not :list { expect ann.delete("/recordings/noise").status() == 204 }

@@ -1,9 +1,9 @@
 // These tests break each rule in `State.rules` on purpose. The routes never do, so nothing else
 // would notice if a rule were weakened or removed.
 import server/attachments
-import ./canceller { Settings }
 import ./pcm { Header }
 import ./run { Inputs }
+import ./signals { usual }
 
 // Returns whether the rules let `user_id` make this edit, starting from a State in which Ann has
 // one recording and one run.
@@ -28,8 +28,7 @@ fn add_recording(edit state: State, owner: Str, number: Int) {
 
 fn pending_run() -> Run {
   inputs = Inputs.of(empty_recording(), empty_recording()) else panic("the rates are the same")
-  settings = Settings { filter_length: 8, step_size: 0.5, double_talk_threshold: 0.5 }
-  Run("far", "mic", inputs, settings, Moment.epoch())
+  Run("far", "mic", inputs, usual, Moment.epoch())
 }
 
 fn add_run(edit state: State, owner: Str, number: Int) {

@@ -7,7 +7,7 @@ import codec
 import sha256
 import server/scenarios { TestClient, read_file_bytes, write_file }
 import ./main
-import ./scenes { echo_path_of, file_of, log_in, upload, usual_json, wait_for }
+import ./scenes { echo_path_of, file_of, log_in, report_of, upload, usual_json, wait_for }
 
 with scenarios
 
@@ -18,7 +18,7 @@ fn with_data(folder: [(Str, [u8])], settings: [Str] = [], scene: fn(TestClient))
   scenarios.run(main.main, settings: settings, files: files, () => scene(log_in("ann")))
 }
 
-// This is from before runs had optional settings or an echo path. Its runs are of `scenes.usual`.
+// This is from before runs had optional settings or an echo path. Its runs are of `signals.usual`.
 const data_before_echo_paths = embed "data_before_echo_paths/"
 const done_run = "/runs/0668a13e09ec485ca51b5de43f4204fc"
 const pending_run = "/runs/0668a13e0b2c98bd02edb26fbf48d314"
@@ -32,7 +32,7 @@ fn expect_results_before_echo_paths(client: TestClient, path: Str) {
 
   expect codec.hex(sha256.sha256(client.get("{path}/residual").bytes()))
     == "a17b78f4bede4ea82b36ac2279becb1fea5bdf319cf42c23caf285f8ab90abf6"
-  expect client.get("{path}/blocks.csv").body.lines()[1..] == [
+  expect report_of(client, path) == [
     "0,0,256,0.000000,621602243,11630522,17.28,false,false",
     "1,256,256,0.032000,13025663898,12398185453,0.21,true,false",
     "2,512,88,0.064000,196922667,34,67.63,false,false",
@@ -80,7 +80,7 @@ test "runs from before leakage have the results that they had then, whether done
 
     expect codec.hex(sha256.sha256(ann.get("{path}/residual").bytes()))
       == "1baf3b42d899665ed3c4e54cc7c863babcd72b46c41167a707f3646ffe0a5043"
-    expect ann.get("{path}/blocks.csv").body.lines()[1..] == [
+    expect report_of(ann, path) == [
       "0,0,256,0.000000,621602243,7172051,19.38,false,false",
       "1,256,256,0.032000,13025663898,12398077966,0.21,true,false",
       "2,512,256,0.064000,654221846,107,67.86,true,true",
@@ -127,8 +127,7 @@ test "runs that were saved with is_damaged have the same results, whether done o
     expect wait_for(ann, path, "done").json_at("summary")
       == `{"blocks":1,"double_talk_blocks":0,"erle_db":3.34,"strongest_lag":0}`
     expect ann.get("{path}/residual").bytes() == file_of([80, 40, 30])
-    expect ann.get("{path}/blocks.csv").body.lines()[1..]
-      == ["0,0,3,0.000000,19200,8900,3.34,false,false"]
+    expect report_of(ann, path) == ["0,0,3,0.000000,19200,8900,3.34,false,false"]
     expect echo_path_of(ann, path) == ["0,0,0.525000"]
   })
 }

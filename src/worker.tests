@@ -3,11 +3,11 @@ import tasks
 import server/scenarios { TestClient, remove_file, set_disk_fault, stored_rows, wait }
 import ./main
 import ./scenes {
-  ann_with, blocks_where, echo_path_of, file_names, file_of, run_body, samples_of, sign_up,
-  start_run, upload, usual, wait_for,
+  ann_with, echo_path_of, file_names, file_of, finish_run, flagged_blocks, path_of, report_of,
+  residual_of, run_body, samples_of, sign_up, start_run, upload, wait_for,
 }
 import ./signals {
-  echo_of, is_rounding_of, late_echo_of, noise, plain_flags, plain_run, silence, with_talker,
+  echo_of, is_rounding_of, late_echo_of, noise, plain_flags, plain_run, silence, usual, with_talker,
 }
 
 with scenarios
@@ -32,11 +32,6 @@ fn expect_results(
     expect row.strip_prefix("{tap},{tap + settings.delay},")?.to_float() is some(coefficient)
       and (coefficient - plain.weights[tap]).abs() <= 0.000_000_501
   }
-}
-
-// The numbers of the blocks that a run's report flags as double-talk.
-fn flagged_blocks(client: TestClient, path: Str) -> Text {
-  blocks_where(client, path, "double_talk", "true").map(block => "{block}").join(" ")
 }
 
 test "a run stores its residual, and says how well it did" {
@@ -87,7 +82,7 @@ test "the report describes the stored residual, with its double-talk and its sil
     expect rows.map(row => row[7]) == ["false", "true", "false", "false", "false"]
     expect rows.map(row => row[6] == "undefined") == [false, false, false, true, false]
 
-    residual = samples_of(ann.get("{path}/residual").bytes())
+    residual = residual_of(ann, path)
     for row in rows {
       from = row[1].to_int() else panic("that's a number")
       upto = from + (row[2].to_int() else panic("that's a number"))
@@ -110,10 +105,10 @@ test "a downloaded residual is clamped, whether or not the filter is frozen" {
     ann = ann_with(far_end, microphone)
     path = start_run(ann, settings)
     expect_results(ann, path, far_end, microphone, settings)
-    expect samples_of(ann.get("{path}/residual").bytes())[256..] == [-32_768, 32_767]
+    expect residual_of(ann, path)[256..] == [-32_768, 32_767]
 
     // The report measures the clamped samples.
-    last_row = ann.get("{path}/blocks.csv").body.lines()[2].split(',').list()
+    last_row = report_of(ann, path)[1].split(',').list()
     expect last_row[5] == "{32_768 * 32_768 + 32_767 * 32_767}"
     expect last_row[7] == "{heard == 30_001}"
   })
@@ -124,10 +119,9 @@ test "a downloaded residual is rounded, with halves away from zero" {
     // The first block leaves the coefficient at 0.5 * 2 * 1 / (1 + 1), and the second is frozen.
     settings = Settings { filter_length: 1, step_size: 0.5, double_talk_threshold: 2.0 }
     ann = ann_with(silence(255) + [1, 1, -1, 5, -5, 0], silence(255) + [2, 0, 0, 0, 0, 11])
-    path = start_run(ann, settings)
-    _ = wait_for(ann, path, "done")
-    expect flagged_blocks(ann, path) == "1"
-    expect samples_of(ann.get("{path}/residual").bytes())[255..] == [2, -1, 1, -3, 3, 11]
+    path = finish_run(ann, settings)
+    expect flagged_blocks(ann, path) == [1]
+    expect residual_of(ann, path)[255..] == [2, -1, 1, -3, 3, 11]
   })
 }
 
@@ -135,10 +129,9 @@ test "an echo that's exactly at the threshold isn't double-talk, and is cancelle
   scenarios.run(main.main, () => {
     (far_end, echo) = (List.filled(512, i16(11_000)), List.filled(512, i16(7700)))
     ann = ann_with(far_end, echo)
-    path = start_run(ann, Settings { ..usual, double_talk_threshold: 0.7 })
-    _ = wait_for(ann, path, "done")
-    expect flagged_blocks(ann, path) == ""
-    expect samples_of(ann.get("{path}/residual").bytes())[256..] == silence(256)
+    path = finish_run(ann, Settings { ..usual, double_talk_threshold: 0.7 })
+    expect flagged_blocks(ann, path) == []
+    expect residual_of(ann, path)[256..] == silence(256)
   })
 }
 
@@ -169,10 +162,10 @@ test "a long filter and its detector carry on from one stretch to the next" {
   // The talker stops at the boundary, starts there or spans it. Or the far end stops just before
   // it, so that only the previous stretch shows that the next block is echo.
   (talk_from, talk_upto, far_upto, flagged) = each(
-    (-100, 0, 800, "255"),
-    (0, 100, 800, "256"),
-    (-300, 300, 800, "254 255 256 257"),
-    (600, 700, -20, "258"),
+    (-100, 0, 800, [255]),
+    (0, 100, 800, [256]),
+    (-300, 300, 800, [254, 255, 256, 257]),
+    (600, 700, -20, [258]),
   )
 
   scenarios.run(main.main, () => {
@@ -200,7 +193,7 @@ test "a delay moves the far end, whatever part of it the microphone then meets" 
       path = start_run(ann, settings)
       expect_results(ann, path, far_end, microphone, settings)
 
-      flagged = blocks_where(ann, path, "double_talk", "true")
+      flagged = flagged_blocks(ann, path)
       expect [0, 1, 2].map(block => flagged.has(block))
         == plain_flags(settings, far_end, microphone)
     }
@@ -226,7 +219,7 @@ test "the optional settings carry on from one stretch to the next" {
     ann = ann_with(far_end, microphone)
     path = start_run(ann, settings)
     expect_results(ann, path, far_end, microphone, settings)
-    expect flagged_blocks(ann, path) == "254 255 256"
+    expect flagged_blocks(ann, path) == [254, 255, 256]
   })
 }
 
@@ -242,7 +235,7 @@ test "whatever fails, a run that was accepted is finished, once" {
       sent
     })
 
-    if reply.end is :status(202) { _ = wait_for(ann, "/runs/{reply.text_at("id")}", "done") }
+    if reply.end is :status(202) { _ = wait_for(ann, path_of(reply), "done") }
     expect_results(ann, start_run(keyed), far_end, microphone)
     expect ann.get("/runs").int_at("runs.size") == 1
   })
@@ -260,8 +253,7 @@ test "a run that's done has all of its results, whenever the server was stopped"
 
     path = start_run(keyed)
     expect_results(ann, path, [100], [10])
-    expect ann.get("{path}/blocks.csv").body.lines()[1..]
-      == ["0,0,1,0.000000,100,100,0.00,false,false"]
+    expect report_of(ann, path) == ["0,0,1,0.000000,100,100,0.00,false,false"]
   })
 }
 
@@ -309,8 +301,7 @@ test "a run whose results don't fit the quota fails, and works once there's room
   scenarios.run(main.main, settings: ["QUOTA_BYTES=7000"], () => {
     (far_end, microphone) = (noise(1000, 10_000), noise(1000, 1000))
     ann = ann_with(far_end, microphone)
-    first = start_run(ann)
-    _ = wait_for(ann, first, "done")
+    first = finish_run(ann)
 
     second = start_run(ann)
     expect wait_for(ann, second, "failed").text_at("failure") == "over_quota"
@@ -434,7 +425,7 @@ test "any name of a recording can be in a download's name" {
     expect upload(ann, "%0D%0A", file_of([1])).status() == 400
     expect upload(ann, "%22%3B%C3%A9", file_of([1])).status() == 201
     name = `\";é`
-    path = "/runs/{ann.post("/runs", run_body(name, name)).text_at("id")}"
+    path = start_run(ann, far_end: name, microphone: name)
     expect_results(ann, path, [1], [1])
     expect ann.get("{path}/blocks.csv").status() == 200
   })
