@@ -1,34 +1,13 @@
 // Scenes in which a stored recording is damaged, and its engineer sends it again.
 import tasks
-import server/scenarios {
-  TestClient, kill, read_file_bytes, remove_file, start, wait, write_bytes, write_file,
-}
-import ./main
+import server/scenarios { kill, remove_file, start, wait, write_bytes, write_file }
+import ./benches { Bench, flip_bit, stored_at, with_bench }
 import ./scenes {
   begin_upload, file_names, file_of, finish_run, has_status, send_head, sign_up, start_run, upload,
 }
 import ./signals { noise }
 
 with scenarios
-
-// Ann has uploaded `file` as "far", and it's stored at `path`.
-data Bench { ann: TestClient, file: List<u8>, path: Text }
-
-fn with_bench(count: Size, quota: Size = 1 << 30, scene: fn(Bench)) {
-  scenarios.run(main.main, settings: ["QUOTA_BYTES={quota}"], () => {
-    (ann, file) = (sign_up("ann"), file_of(noise(count, 10_000)))
-    expect upload(ann, "far", file).status() == 201
-    scene(Bench { ann, file, path: "data/blobs/{file_names()[0]}" })
-  })
-}
-
-fn Bench.stored(self) -> List<u8> { read_file_bytes(@path) else panic("the recording is stored") }
-
-fn Bench.flip_bit(self, at: Size) {
-  var stored = @stored()
-  stored[at] ^= 1
-  write_file(@path, stored)
-}
 
 fn Bench.send_again(self) -> scenarios.Reply { upload(@ann, "far", @file) }
 
@@ -39,7 +18,7 @@ test "sending a damaged recording again mends it" {
   at = each(1000, 300_000)
   with_bench(200_000, bench => {
     (ann, other) = (bench.ann, file_of(noise(200_000, 10_000, seed: 3)))
-    bench.flip_bit(at)
+    flip_bit(bench.path, at)
     broken = send_head(ann, "GET /recordings/far")
     if at == 1000 {
       expect has_status(broken, 503)
@@ -66,7 +45,7 @@ test "a recording that fills the quota can be sent again, and mended" {
   set_time_limit(120s)
   with_bench(200_000, quota: 400_012, bench => {
     expect bench.send_again().status() == 200
-    bench.flip_bit(1000)
+    flip_bit(bench.path, 1000)
     expect bench.send_again().status() == 200 and bench.downloads_whole()
   })
 }
@@ -75,28 +54,27 @@ type Damage = flipped_bit | flipped_bit_near_end | cut_short | extended | swappe
 
 // `offset` says how far from the file's start or end the damage is.
 fn Bench.suffer(self, damage: Damage, offset: u16) {
-  stored = @stored()
-  from_start = offset % stored.size
-  from_end = stored.size - 1 - from_start
+  from_start = offset % @stored.size
+  from_end = @stored.size - 1 - from_start
   match damage {
-    :flipped_bit => @flip_bit(from_start)
-    :flipped_bit_near_end => @flip_bit(from_end)
-    :cut_short => write_file(@path, stored[..from_end])
-    :extended => write_file(@path, stored + [0])
+    :flipped_bit => flip_bit(@path, from_start)
+    :flipped_bit_near_end => flip_bit(@path, from_end)
+    :cut_short => write_file(@path, @stored[..from_end])
+    :extended => write_file(@path, @stored + [0])
     :missing => remove_file(@path)
     :swapped => {
       before = file_names()
       twin = file_of(scenes.samples_of(@file), rate: 16_000)
       expect upload(sign_up("bo"), "far", twin).status() == 201
       added = file_names().filter(name => not before.has(name))[0]
-      write_file(@path, read_file_bytes("data/blobs/{added}") else panic("it was just stored"))
+      write_file(@path, stored_at("data/blobs/{added}"))
     }
   }
 }
 
 // Starts a run that holds the recording, and stays pending since its other one can't be read. That
 // takes 14 bytes of the quota.
-fn Bench.start_stuck_run(self) {
+fn Bench.hold_in_pending_run(self) {
   expect upload(@ann, "mic", file_of([1])).status() == 201
   for name in file_names() {
     if not @path.ends_with(name) { remove_file("data/blobs/{name}") }
@@ -121,7 +99,7 @@ test "after any damage, even while it's sent again, a 200 means that the recordi
   (damage, is_during_upload, has_pending_run) =
     (each(Damage.all), each(false, true), each(false, true))
   with_bench(length.count, bench => {
-    if has_pending_run { bench.start_stuck_run() }
+    if has_pending_run { bench.hold_in_pending_run() }
     if not is_during_upload { bench.suffer(damage, offset) }
 
     last = bench.file.size - 1
@@ -137,13 +115,13 @@ test "after any damage, even while it's sent again, a 200 means that the recordi
 
 test "if a pending run leaves no room for a second copy, only a damaged recording is refused" {
   with_bench(10, quota: 32 + 14, bench => {
-    bench.start_stuck_run()
+    bench.hold_in_pending_run()
     expect bench.send_again().status() == 200
 
-    bench.flip_bit(20)
+    flip_bit(bench.path, 20)
     expect bench.send_again().text_at("error") == "over_quota"
 
-    bench.flip_bit(20)  // An operator restores the file.
+    flip_bit(bench.path, 20)  // An operator restores the file.
     expect bench.send_again().status() == 200 and bench.downloads_whole()
   })
 }
@@ -151,7 +129,7 @@ test "if a pending run leaves no room for a second copy, only a damaged recordin
 test "uploads that mend a recording at the same time leave one sound copy" {
   set_time_limit(120s)
   with_bench(10, bench => {
-    bench.flip_bit(20)
+    flip_bit(bench.path, 20)
     statuses = simulate(only: [], () => tasks.map_index(3, _ => bench.send_again().status()))
     expect statuses == [200, 200, 200] and bench.downloads_whole()
     wait(2m)
@@ -162,7 +140,7 @@ test "uploads that mend a recording at the same time leave one sound copy" {
 test "whatever fails, a mend that was acknowledged is kept, and a retry is safe" {
   set_time_limit(120s)
   with_bench(10, bench => {
-    bench.flip_bit(20)
+    flip_bit(bench.path, 20)
     reply = simulate(() => bench.send_again())
     if reply.end is :status(200) { expect bench.downloads_whole() }
     expect bench.send_again().status() == 200 and bench.downloads_whole()

@@ -5,7 +5,8 @@
 // was killed while the other was pending. Her password works only in a scene.
 import codec
 import sha256
-import server/scenarios { TestClient, read_file_bytes, write_file }
+import server/scenarios { TestClient }
+import ./benches { flip_bit }
 import ./main
 import ./scenes { echo_path_of, file_of, log_in, report_of, upload, usual_json, wait_for }
 
@@ -96,13 +97,8 @@ test "runs from before leakage have the results that they had then, whether done
 // This is from the release that saved `is_damaged` in every Recording. A bit of "far" is flipped,
 // and it's marked as damaged, since an upload that would have mended it was over the quota.
 const data_with_is_damaged = embed "data_with_is_damaged/"
-const damaged_copy = "data/blobs/777d3eba52a9c47f0d934216e4de6c02"
 
-fn restore_damaged_copy() {
-  var stored = read_file_bytes(damaged_copy) else panic("the data has that file")
-  stored[14] ^= 1
-  write_file(damaged_copy, stored)
-}
+fn restore_damaged_copy() { flip_bit("data/blobs/777d3eba52a9c47f0d934216e4de6c02", 14) }
 
 test "a recording that was saved with is_damaged is mended when it's sent again" {
   with_data(data_with_is_damaged, ann => {

@@ -370,7 +370,7 @@ test "a filter that grows and then fades again gives its results" {
 }
 
 // Starts a run whose results can't be saved, since the disk fills up first.
-fn start_stuck_run(client: TestClient) -> Text {
+fn start_run_and_fill_disk(client: TestClient) -> Text {
   set_disk_fault(:slow(2s))
   path = start_run(client)
   set_disk_fault(:full)
@@ -381,7 +381,7 @@ test "a run waits out a short failure, even if its recordings are deleted" {
   scenarios.run(main.main, () => {
     (far_end, microphone) = (noise(20, 10_000), noise(30, 1000))
     ann = ann_with(far_end, microphone)
-    path = start_stuck_run(ann)
+    path = start_run_and_fill_disk(ann)
     wait(1m)
 
     set_disk_fault(:ok)
@@ -398,7 +398,7 @@ test "a run waits for as long as the disk is too full to save anything" {
   set_time_limit(120s)
   scenarios.run(main.main, () => {
     ann = ann_with([100], [10])
-    path = start_stuck_run(ann)
+    path = start_run_and_fill_disk(ann)
     wait(1h)
 
     set_disk_fault(:ok)
