@@ -1,7 +1,5 @@
 import tasks
-import server/scenarios {
-  TestClient, anonymous, close, kill, start, stored_rows, wait, write_bytes,
-}
+import server/scenarios { anonymous, close, kill, start, stored_rows, wait, write_bytes }
 import ./main
 import ./scenes { begin_upload, file_of, has_status, sign_up }
 

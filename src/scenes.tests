@@ -2,7 +2,7 @@
 import io
 import server/scenarios { Reply, TestClient, anonymous, as_user, becomes_true, write_bytes }
 import ./canceller { Settings }
-import ./signals { usual }
+import ./signals { is_rounding_of, plain_run, usual }
 
 pub fn sign_up(name: Str) -> TestClient {
   as_user(name).with_login(anonymous().post("/join", "name={name}&password={name}+password", :form))
@@ -161,6 +161,33 @@ pub fn echo_path_of(client: TestClient, path: Str) -> List<Text> {
   lines = reply.body.lines()
   expect lines[0] == "tap,lag,coefficient"
   lines[1..].map(line => "{line}")
+}
+
+// As JSON.
+pub fn strongest_lag_of(client: TestClient, path: Str) -> Text {
+  client.get(path).json_at("summary.strongest_lag")
+}
+
+// Waits for the run, and compares its residual and its echo path with the plain canceller's.
+pub fn expect_results(
+  client: TestClient,
+  path: Str,
+  far_end: [i16],
+  microphone: [i16],
+  settings: Settings = usual,
+) {
+  _ = wait_for(client, path, "done")
+  file = client.get("{path}/residual").bytes()
+  expect file[..12] == file_of(microphone)[..12] and file.size == 12 + 2 * microphone.size
+  plain = plain_run(settings, far_end, microphone)
+  expect is_rounding_of(samples_of(file), plain.residual)
+
+  rows = echo_path_of(client, path)
+  expect rows.size == settings.filter_length
+  for tap, row in rows {
+    expect row.strip_prefix("{tap},{tap + settings.delay},")?.to_float() is some(coefficient)
+      and (coefficient - plain.weights[tap]).abs() <= 0.000_000_501
+  }
 }
 
 // The library's own names in this folder begin with a dash.

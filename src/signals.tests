@@ -15,6 +15,9 @@ pub fn noise(count: Size, peak: Int, seed: u64 = 1) -> List<i16> {
 
 pub fn silence(count: Size) -> List<i16> { List.filled(count, i16(0)) }
 
+// A block at each of these levels.
+pub fn blocks_of(levels: [i16]) -> List<i16> { levels.flat_map(level => List.filled(256, level)) }
+
 // What a microphone hears in a room with two reflections, of 2 and 5 samples' delay.
 pub fn echo_of(far_end: [i16]) -> List<i16> {
   List.filled_by(

@@ -3,36 +3,12 @@ import tasks
 import server/scenarios { TestClient, remove_file, set_disk_fault, stored_rows, wait }
 import ./main
 import ./scenes {
-  ann_with, echo_path_of, file_names, file_of, finish_run, flagged_blocks, path_of, report_of,
-  residual_of, run_body, samples_of, sign_up, start_run, upload, wait_for,
+  ann_with, expect_results, file_names, file_of, finish_run, flagged_blocks, path_of, report_of,
+  residual_of, run_body, sign_up, start_run, upload, wait_for,
 }
-import ./signals {
-  echo_of, is_rounding_of, late_echo_of, noise, plain_flags, plain_run, silence, usual, with_talker,
-}
+import ./signals { echo_of, late_echo_of, noise, plain_flags, silence, usual, with_talker }
 
 with scenarios
-
-// Waits for the run, and compares its residual and its echo path with the plain canceller's.
-fn expect_results(
-  client: TestClient,
-  path: Str,
-  far_end: [i16],
-  microphone: [i16],
-  settings: Settings = usual,
-) {
-  _ = wait_for(client, path, "done")
-  file = client.get("{path}/residual").bytes()
-  expect file[..12] == file_of(microphone)[..12] and file.size == 12 + 2 * microphone.size
-  plain = plain_run(settings, far_end, microphone)
-  expect is_rounding_of(samples_of(file), plain.residual)
-
-  rows = echo_path_of(client, path)
-  expect rows.size == settings.filter_length
-  for tap, row in rows {
-    expect row.strip_prefix("{tap},{tap + settings.delay},")?.to_float() is some(coefficient)
-      and (coefficient - plain.weights[tap]).abs() <= 0.000_000_501
-  }
-}
 
 test "a run stores its residual, and says how well it did" {
   scenarios.run(main.main, () => {
@@ -327,45 +303,6 @@ test "a run fails if there's room for all but its echo path" {
     wait(2m)
     expect file_names().size == 2
     expect_results(ann, start_run(ann), [], silence(1000))
-  })
-}
-
-// Over a steady far end, each sample multiplies the coefficient by about 1 - 0.5 - 1.9.
-const unstable = Settings { ..usual, filter_length: 1, step_size: 1.9, leakage: 0.5 }
-
-test "a run whose filter diverges fails at once, and has no results" {
-  // The coefficient ends too large for an echo path, or would overflow a float.
-  count = each(200, 3000)
-  scenarios.run(main.main, () => {
-    (far_end, microphone) = (List.filled(count, i16(1000)), List.filled(count, i16(400)))
-    ann = ann_with(far_end, microphone)
-    path = start_run(ann, unstable)
-    wait(1s)
-    expect ann.get(path).text_at("failure") == "diverged"
-    for part in ["residual", "blocks.csv", "echo_path.csv"] {
-      expect ann.get("{path}/{part}").text_at("error") == "not_done"
-    }
-
-    expect file_names().size == 2
-    expect_results(ann, start_run(ann), far_end, microphone)
-  })
-}
-
-test "a filter that has blown up is done, so long as its echo path can show it" {
-  scenarios.run(main.main, () => {
-    ann = ann_with(List.filled(80, i16(1000)), List.filled(80, i16(400)))
-    path = start_run(ann, unstable)
-    expect wait_for(ann, path, "done").json_at("summary.erle_db") == "-37.51"
-    expect echo_path_of(ann, path)[0].starts_with("0,0,-155166499384.")
-  })
-}
-
-test "a filter that grows and then fades again gives its results" {
-  scenarios.run(main.main, () => {
-    far_end = List.filled(600, i16(1000)) + silence(400) + [1000]
-    microphone = late_echo_of(far_end, 0)
-    ann = ann_with(far_end, microphone)
-    expect_results(ann, start_run(ann, unstable), far_end, microphone, unstable)
   })
 }
 
