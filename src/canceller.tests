@@ -1,3 +1,4 @@
+import ./run_settings { NoiseFloor, Regularization, StepSize, Threshold }
 import ./signals {
   echo_of, is_rounding_of, noise, plain_detections, plain_flags, plain_residual, silence, usual,
   with_talker,

@@ -1,7 +1,8 @@
 // The filter that a run ended with, which is its estimate of the room's echo.
 import bytes { Bytes }
 import csv
-import ./canceller { Delay, Diverged }
+import ./canceller { Diverged }
+import ./run_settings { Delay }
 
 // A Decimal has no −0.
 pub type Coefficient = Decimal(6)

@@ -3,8 +3,8 @@
 part proofs/hangover, proofs/stretches
 
 import math
-import ./canceller { Settings }
 import ./report { Block }
+import ./run_settings { Settings }
 
 // The canceller's work on some samples, starting from the coefficients `initial` and with
 // `initial_hangover` blocks still to hold. `window` is the delayed far end, from L - 1 samples

@@ -1,7 +1,7 @@
 // Scenes for the leakage setting, and for the filters that it makes diverge.
 import server/scenarios { wait }
-import ./canceller { Settings }
 import ./main
+import ./run_settings { Settings }
 import ./scenes {
   ann_with, blocks_where, echo_path_of, expect_results, file_names, finish_run, flagged_blocks,
   path_of, residual_of, run_body, start_run, strongest_lag_of, wait_for,

@@ -1,7 +1,7 @@
 // Scenes for the settings that suit real rooms, with results that were worked out by hand.
 import server/scenarios
-import ./canceller { Settings }
 import ./main
+import ./run_settings { Settings }
 import ./scenes {
   ann_with, blocks_where, echo_path_of, finish_run, flagged_blocks, residual_of, strongest_lag_of,
 }

@@ -1,10 +1,10 @@
 // One pass of the canceller over two recordings, as it's stored.
 import server/attachments { File }
 import server/store
-import ./canceller { Settings }
 import ./pcm { Header }
 import ./recording { Description, Recording }
 import ./report { Summary }
+import ./run_settings { Settings }
 
 // Two recordings that can be run together.
 pub type Inputs { pub readonly far_end: Recording, pub readonly microphone: Recording }

@@ -9,15 +9,15 @@ import server/private_rows { Private }
 import server/sheets
 import server/verbs { Verbs }
 import ./access { Viewer }
-import ./canceller {
-  Delay, FilterLength, Hangover, Leakage, NoiseFloor, Regularization, Settings, StepSize, Threshold,
-}
 import ./echo_path { EchoPath }
 import ./paging { PageQuery }
 import ./pcm
 import ./recordings { RecordingView }
 import ./report { Report, Summary }
 import ./run { Failure, Inputs, Results, Run }
+import ./run_settings {
+  Delay, FilterLength, Hangover, Leakage, NoiseFloor, Regularization, Settings, StepSize, Threshold,
+}
 import ./state { database, RecordingName, RunKey, RunQueue, State }
 import ./stored_files
 

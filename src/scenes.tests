@@ -1,7 +1,7 @@
 // Helpers for the tests that run the real server on a simulated network, disk and clock.
 import io
 import server/scenarios { Reply, TestClient, anonymous, as_user, becomes_true, write_bytes }
-import ./canceller { Settings }
+import ./run_settings { Settings }
 import ./signals { is_rounding_of, plain_run, usual }
 
 pub fn sign_up(name: Str) -> TestClient {

@@ -1,6 +1,6 @@
 // Signals and settings for the tests, and a slow, plain canceller to compare the real one with.
 import random
-import ./canceller { Settings }
+import ./run_settings { Settings }
 
 pub const usual = Settings { filter_length: 8, step_size: 0.5, double_talk_threshold: 0.5 }
 

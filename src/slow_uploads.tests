@@ -3,8 +3,8 @@ import server/scenarios {
   TestClient, becomes_true, close, main_host, remove_file, server_log, wait, write_bytes,
 }
 import ./benches { Bench, with_bench }
-import ./canceller { Settings }
 import ./main
+import ./run_settings { Settings }
 import ./scenes {
   begin_upload, file_names, file_of, sign_up, start_run, status_of, upload, wait_for,
 }

@@ -11,13 +11,14 @@ import server/private_rows { Private }
 import server/rules
 import server/saved_state { Operator, Tx }
 import ./access { Viewer }
-import ./canceller { Canceller, Diverged, Output, Settings }
+import ./canceller { Canceller, Diverged, Output }
 import ./echo_path { EchoPath }
 import ./equations { Pass }
 import ./pcm { samples_in }
 import ./recording { Recording }
 import ./report { Block, Report }
 import ./run { Failure, Inputs, Run }
+import ./run_settings { Settings }
 import ./state { database, RunKey, RunQueue, State }
 import ./stored_files
 import ./unfinished
