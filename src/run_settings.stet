@@ -24,7 +24,8 @@ pub type Delay = Int where -1_000_000 <= it <= 1_000_000
 // The share of each coefficient that fades away after a sample, unless the filter is frozen.
 pub type Leakage = F64 where 0.0 <= it < 1.0, "must be at least 0 and below 1"
 
-// A run that was stored before a setting was added is read with its default.
+// A default is for a request that leaves the setting out, and for a run that was stored before the
+// setting was added.
 pub data Settings {
   filter_length: FilterLength,
   step_size: StepSize,

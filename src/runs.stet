@@ -63,31 +63,48 @@ fn view(id: Str, shown: Run) -> RunView {
   }
 }
 
-data NewRun is Json {
+// An optional setting is none if it was left out. A `format.Flat<Settings>` would be shorter, but
+// of several faults in a request, it doesn't report the first.
+data NewRun {
   far_end: RecordingName,
   microphone: RecordingName,
   filter_length: FilterLength,
   step_size: StepSize,
   double_talk_threshold: Threshold,
-  regularization: Regularization = 1,
-  noise_floor: NoiseFloor = 0,
-  hangover_blocks: Hangover = 0,
-  delay: Delay = 0,
-  leakage: Leakage = 0.0,
+  regularization: Regularization?,
+  noise_floor: NoiseFloor?,
+  hangover_blocks: Hangover?,
+  delay: Delay?,
+  leakage: Leakage?,
+}
+
+NewRun is Json { null_is_none = false }
+
+fn NewRun.settings(self) -> Settings {
+  // A new field won't compile until it's listed here, and then gets a warning until it's used.
+  NewRun {
+    far_end: _,
+    microphone: _,
+    filter_length,
+    step_size,
+    double_talk_threshold,
+    regularization,
+    noise_floor,
+    hangover_blocks,
+    delay,
+    leakage,
+  } = self
+
+  var settings = Settings { filter_length, step_size, double_talk_threshold }
+  if regularization is some(given) { settings.regularization = given }
+  if noise_floor is some(given) { settings.noise_floor = given }
+  if hangover_blocks is some(given) { settings.hangover_blocks = given }
+  if delay is some(given) { settings.delay = given }
+  if leakage is some(given) { settings.leakage = given }
+  settings
 }
 
 fn create(caller: SignedIn<Text>, request: Request, new: NewRun) -> Response {
-  settings = Settings {
-    filter_length: new.filter_length,
-    step_size: new.step_size,
-    double_talk_threshold: new.double_talk_threshold,
-    regularization: new.regularization,
-    noise_floor: new.noise_floor,
-    hangover_blocks: new.hangover_blocks,
-    delay: new.delay,
-    leakage: new.leakage,
-  }
-
   database.write(request, caller, (state, tx) => {
     // A run's job is saved in the same change as the run, so a crash can't part them.
     claim if succeeds { Queue.add.calls.size == 1 }
@@ -95,7 +112,7 @@ fn create(caller: SignedIn<Text>, request: Request, new: NewRun) -> Response {
     viewer = access.writer_for(tx)
     inputs = find_inputs(state, viewer, new.far_end, new.microphone)
     id = tx.new_id()
-    created = Run(new.far_end, new.microphone, inputs, settings, tx.now)
+    created = Run(new.far_end, new.microphone, inputs, new.settings(), tx.now)
     state.runs.insert(viewer.key(id), Private(tx.user_id, created))
     RunQueue {}.add(edit tx, viewer.owner(), RunKey { owner: viewer.owner(), id })
     Accepted(view(id, created)).respond()
