@@ -1,5 +1,6 @@
 // The routes for each engineer's runs.
 import bytes
+import csv
 import error
 import json { Json }
 import server/attachments
@@ -181,13 +182,7 @@ fn download_residual(caller: SignedIn<Text>, edit out: http.Stream, id: Str, req
 fn download_report(caller: SignedIn<Text>, id: Str, request: Request) -> Response {
   found = find(database.state(), access.viewer_for(caller), id)
   file = results_of(found).report
-  contents = stored_files.read(file, 0, file.blob.size)
-
-  sheet = request.compute(() => {
-    saved = bytes.try_decode<Report>(contents) else fail error.other("a stored report is damaged")
-    saved.to_sheet(found.microphone.header)
-  })
-
+  sheet = read_sheet<Report>(request, file, saved => saved.to_sheet(found.microphone.header))
   sheets.download("{found.microphone.name}-blocks-{id}.csv", sheet)
 }
 
@@ -195,15 +190,20 @@ fn download_echo_path(caller: SignedIn<Text>, id: Str, request: Request) -> Resp
   found = find(database.state(), access.viewer_for(caller), id)
   file = results_of(found).echo_path
     else fail error.conflict("The run was done before echo paths were kept.", code: "no_echo_path")
-  contents = stored_files.read(file, 0, file.blob.size)
-
-  sheet = request.compute(() => {
-    saved =
-      bytes.try_decode<EchoPath>(contents) else fail error.other("a stored echo path is damaged")
-    saved.to_sheet()
-  })
-
+  sheet = read_sheet<EchoPath>(request, file, EchoPath.to_sheet)
   sheets.download("{found.microphone.name}-echo-path-{id}.csv", sheet)
+}
+
+// Reads the result that the worker saved in this file, and makes a sheet of it.
+fn read_sheet<T: bytes.Bytes<bytes.Anywhere> + Owned>(
+  request: Request,
+  file: attachments.File,
+  to_sheet: pure fn(T) -> csv.Writer,
+) -> csv.Writer {
+  contents = stored_files.read(file, 0, file.blob.size)
+  request.compute(() => {
+    to_sheet(bytes.try_decode<T>(contents) else fail error.other("a stored result is damaged"))
+  })
 }
 
 fn delete(caller: SignedIn<Text>, request: Request, id: Str) -> Response {
