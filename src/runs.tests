@@ -3,8 +3,8 @@ import sha256
 import server/scenarios { TestClient }
 import ./main
 import ./scenes {
-  ann_with, echo_path_of, file_of, finish_run, path_of, report_of, run_body, sign_up, start_run,
-  upload, usual_json, wait_for,
+  ann_with, echo_path_of, expect_results, file_of, finish_run, path_of, report_of, run_body,
+  sign_up, start_run, upload, usual_json, wait_for,
 }
 import ./signals { one_tap, silence }
 
@@ -212,5 +212,17 @@ test "a run that's done stays the same when its recordings are deleted or replac
 
     expect parts.map(part => ann.get("{path}{part}").bytes()) == before
     expect ann.get(path).text_at("microphone.sha256") == codec.hex(sha256.sha256(steady_file(400)))
+  })
+}
+
+test "any name of a recording can be in a download's name" {
+  scenarios.run(main.main, () => {
+    ann = sign_up("ann")
+    expect upload(ann, "%0D%0A", file_of([1])).status() == 400
+    expect upload(ann, "%22%3B%C3%A9", file_of([1])).status() == 201
+    name = `\";é`
+    path = start_run(ann, far_end: name, microphone: name)
+    expect_results(ann, path, [1], [1])
+    expect ann.get("{path}/blocks.csv").status() == 200
   })
 }
