@@ -1,5 +1,6 @@
 // Runs the canceller over a run's two recordings, a stretch at a time, and proves that what comes
 // out is what src/equations.stet gives for the whole of them.
+import bytes
 import cores
 import error
 import ./canceller { Canceller, Output }
@@ -7,7 +8,7 @@ import ./echo_path { EchoPath }
 import ./equations { Pass }
 import ./pcm { samples_in }
 import ./recording { Recording }
-import ./report { Block }
+import ./report { Block, Report }
 import ./run { Inputs }
 import ./run_settings { Settings }
 import ./stored_files
@@ -17,6 +18,17 @@ import ./stored_files
 const stretch_size = 256 * canceller.block_size
 
 pub data Outcome { residual_file: List<u8>, blocks: List<Block>, echo_path: EchoPath }
+
+pub fn Outcome.report_file(self) -> List<u8> {
+  bytes.encode(Report { block_size: canceller.block_size, blocks: @blocks })
+}
+
+pub fn Outcome.echo_path_file(self) -> List<u8> { bytes.encode(@echo_path) }
+
+// How much of the quota its three files take.
+pub fn Outcome.stored_size(self) -> Size {
+  @residual_file.size + @report_file().size + @echo_path_file().size
+}
 
 // What a run's two recordings hold.
 spec data Contents { far_end: List<u8>, microphone: List<u8> }

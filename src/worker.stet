@@ -12,7 +12,6 @@ import server/saved_state { Operator, Tx }
 import ./access
 import ./cancellation { Outcome, cancel_echo }
 import ./canceller { Diverged }
-import ./echo_path
 import ./pcm
 import ./quota { would_fit }
 import ./report { Report }
@@ -43,24 +42,53 @@ pub fn add_to(edit router: http.Router<Text>, quota: Size) {
   })
 }
 
-// A try that's held up fails like any other, so that the run leaves its place, but it doesn't count
-// toward `max_tries`. `jobs.again_in` would make the queue forget the tries that really failed.
+// What came of a try.
+type Attempt =
+  | saved
+  | not_pending
+  | out_of_tries
+  | diverged
+  | not_saved(refusal: Setback, results_size: Size)
+
+// A failure that another try may get past. The try is held up if its engineer's unfinished uploads
+// may be the reason.
+data Setback { cause: error.Error, is_held_up: Bool }
+
+fn Setback.new(cause: error.Error, owner: Str) -> Setback {
+  Setback { cause, is_held_up: unfinished.may_explain(cause, owner) }
+}
+
+// Decides how each try ends. If this returns, the job is over, and if it fails, the queue tries
+// again.
 fn take_turn(operator: Operator, job: jobs.Job<RunKey>, quota: Size) {
   key = job.value
-  try_run(operator, job, quota) catch failure {
-    if unfinished.may_explain(failure, key.owner) {
-      database.change(rules.no_caller(), (state, tx) => {
-        tx.allow_when_full()
-        edit_pending(edit state, edit tx, operator, key, pending => pending.held_up_tries += 1)
-      })
+  setback = match try_run(operator, job) {
+    :saved | :not_pending => return
+    :out_of_tries => return give_up(operator, key, :server_error)
+    :diverged => return give_up(operator, key, :diverged)  // It would on every try.
+    :not_saved(refusal, results_size) => {
+      // The library refuses for the uploads' sake before it looks at what's stored.
+      is_over_quota = refusal.cause.code == "over_quota"
+        or (refusal.is_held_up and not would_fit(operator, key, results_size, quota))
+      if is_over_quota { return give_up(operator, key, :over_quota) }
+      refusal
     }
-
-    fail failure
+  } catch cause {
+    Setback(cause, key.owner)
   }
+
+  // A try that's held up fails like any other, so that the run leaves its place, but it doesn't
+  // count toward `max_tries`. `jobs.again_in` would make the queue forget the tries that really
+  // failed.
+  if setback.is_held_up {
+    change_pending(operator, key, pending => pending.held_up_tries += 1)
+  }
+
+  fail setback.cause
 }
 
 // This can be repeated after a crash, so it does nothing unless the run is still pending.
-fn try_run(operator: Operator, job: jobs.Job<RunKey>, quota: Size) {
+fn try_run(operator: Operator, job: jobs.Job<RunKey>) -> Attempt {
   // What's passed to `save` was made from that run's recordings and settings.
   claim before cancel_echo(used_inputs, used_settings, _) {
     any access.Viewer.run(asker, _, id) returned some(found) {
@@ -71,36 +99,36 @@ fn try_run(operator: Operator, job: jobs.Job<RunKey>, quota: Size) {
     }
   }
 
-  claim before save(_, saved_key, saved, _) {
+  claim before save(_, saved_key, saved) {
     saved_key == job.value and last cancel_echo returned some(made) and made == saved
   }
 
   key = job.value
   viewer = access.worker_for(operator, key.owner)
-  wanted = viewer.run(database.state(), key.id) else return
-  :pending(inputs) = wanted.progress else return
+  wanted = viewer.run(database.state(), key.id) else return :not_pending
+  :pending(inputs) = wanted.progress else return :not_pending
 
   // The queue wouldn't tell the run if it gave up, and a try that panics can't catch that.
-  failed_tries = job.earlier_tries - wanted.held_up_tries
-  if failed_tries >= max_tries { return give_up(operator, key, :server_error) }
+  if job.earlier_tries - wanted.held_up_tries >= max_tries { return :out_of_tries }
 
-  // A filter that diverges would do so on every try.
   finished = cancel_echo(
     inputs,
     wanted.settings,
     () => viewer.run(database.state(), key.id) is none,
   ) catch Diverged { .. } {
-    return give_up(operator, key, :diverged)
+    return :diverged
   }
 
-  outcome = finished else return
-  save(operator, key, outcome, quota) catch error.Error { code: "over_quota", .. } {
-    give_up(operator, key, :over_quota)
+  outcome = finished else return :not_pending
+  save(operator, key, outcome) catch cause {
+    return :not_saved(Setback(cause, key.owner), outcome.stored_size())
   }
+
+  :saved
 }
 
 // All three files are saved in one change, so a run never has just some.
-fn save(operator: Operator, key: RunKey, outcome: Outcome, quota: Size) {
+fn save(operator: Operator, key: RunKey, outcome: Outcome) {
   claim before attachments.create_many(contents: contents) {
     contents.size == 3
       and contents[0] == outcome.residual_file
@@ -113,34 +141,29 @@ fn save(operator: Operator, key: RunKey, outcome: Outcome, quota: Size) {
 
   header = pcm.read_header(outcome.residual_file) else panic("a residual begins with its header")
   summary = report.summarize(outcome.blocks, outcome.echo_path.strongest_lag())
-  report_file = bytes.encode(Report { block_size: canceller.block_size, blocks: outcome.blocks })
-  echo_path_file = bytes.encode(outcome.echo_path)
   attachments.create_many(
     rules.no_caller(),
     key.owner,
     database.upload_folder(),
-    [outcome.residual_file, report_file, echo_path_file],
+    [outcome.residual_file, outcome.report_file(), outcome.echo_path_file()],
     database,
     (state, tx, files) => {
       edit_pending(edit state, edit tx, operator, key, pending => {
         pending.finish(header, residual: files[0], report: files[1], echo_path: files[2], summary)
       })
     },
-  ) catch refusal {
-    // The library refuses for the uploads' sake before it looks at what's stored.
-    size = outcome.residual_file.size + report_file.size + echo_path_file.size
-    if unfinished.may_explain(refusal, key.owner) and not would_fit(operator, key, size, quota) {
-      fail error.forbidden(code: "over_quota")
-    }
-
-    fail refusal
-  }
+  )
 }
 
 fn give_up(operator: Operator, key: RunKey, failure: Failure) {
+  change_pending(operator, key, pending => pending.give_up(failure))
+}
+
+// Saves a small change to a run that's still pending, even if the disk is full.
+fn change_pending(operator: Operator, key: RunKey, change: pure fn(edit Run)) {
   database.change(rules.no_caller(), (state, tx) => {
     tx.allow_when_full()
-    edit_pending(edit state, edit tx, operator, key, pending => pending.give_up(failure))
+    edit_pending(edit state, edit tx, operator, key, change)
   })
 }
 
