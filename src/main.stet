@@ -17,7 +17,7 @@ import ./privacy
 import ./recordings
 import ./runs
 import ./state { database }
-import ./unfinished { Uploads }
+import ./unfinished { Uploaders }
 import ./worker
 
 // A saved row can only be read for its owner, once they've signed in, in a change that's made for
@@ -59,7 +59,7 @@ fn main() {
   // Check the settings first, since opening the data may upgrade it, and that can't be undone.
   http_config.validate(host)
   with saved_state.Store = database.open(saved_state.Options { files }),
-      Uploads = unfinished.UnderWay() {
+      Uploaders = unfinished.Register() {
     // Up to four cores serve requests. They share what's provided above, and each has its own
     // copy of anything that's created inside this call.
     cores.each(config.core_count(port), _ => {

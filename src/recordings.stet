@@ -13,8 +13,8 @@ import ./pcm
 import ./recording { Description, Recording }
 import ./state { database, RecordingName, State }
 import ./stored_files
-import ./unfinished { Uploads }
-import ./upload { Upload }
+import ./unfinished { Uploaders }
+import ./upload_body { UploadBody }
 
 pub fn add_routes(edit router: http.Router<Text>) {
   router.with(http.Options { max_body: recording.max_file_size, stream_body: true }, group => {
@@ -34,20 +34,20 @@ pub fn view(shown: Description) -> RecordingView {
 }
 
 fn upload(caller: SignedIn<Text>, edit out: http.Stream, name: Str, request: Request) {
-  // With Upload's claims, these say that the header that's stored beside the file is the file's
+  // With UploadBody's claims, these say that the header that's stored beside the file is the file's
   // first twelve bytes.
   claim before Recording.of(header, _) {
-    any Upload.begin returned begun { begun.header == header }
+    any UploadBody.begin returned begun { begun.header == header }
   }
 
-  claim Upload.begin.calls.size <= 1
-  claim never uses http.Stream.next_chunk except [Upload.begin, Upload.next]
+  claim UploadBody.begin.calls.size <= 1
+  claim never uses http.Stream.next_chunk except [UploadBody.begin, UploadBody.next]
 
   // As the parameter's type, RecordingName would give 404.
   _ = error.check_field("name", RecordingName.of(name), "must have 1 to 200 bytes")
 
-  _under_way = Uploads.begin(caller.id)
-  var body = Upload.begin(edit out, request)
+  _under_way = Uploaders.add(caller.id)
+  var body = UploadBody.begin(edit out, request)
   header = body.header
   response = attachments.create(
     rules.caller(caller),

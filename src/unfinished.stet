@@ -2,32 +2,32 @@
 import error
 import system
 
-// Every core has to share one value.
-pub locked port Uploads = UnderWay { begin, end, has_any }
+// The engineers who are uploading just now. Every core has to share one value.
+pub locked port Uploaders = Register { add, remove, has }
 
-// Has the owner of each, by an id.
-pub type UnderWay { owners: Map<Int, Text> = Map(), last_id: Int = 0 }
+// Has the owner of each upload, by an id.
+pub type Register { owners: Map<Int, Text> = Map(), last_id: Int = 0 }
 
-pub fn UnderWay.new() -> UnderWay { UnderWay {} }
+pub fn Register.new() -> Register { Register {} }
 
-// An upload is under way until this is dropped.
-pub unique type Entry { id: Int } cleanup Uploads.end(id)
+// Its owner counts as uploading until this is dropped.
+pub unique type Entry { id: Int } cleanup Uploaders.remove(id)
 
-pub fn UnderWay.begin(edit self, owner: Str) -> Entry {
+pub fn Register.add(edit self, owner: Str) -> Entry {
   @last_id += 1
   @owners[@last_id] = owner
   Entry { id: @last_id }
 }
 
-fn UnderWay.end(edit self, id: Int) { _ = @owners.swap_remove(id) }
+fn Register.remove(edit self, id: Int) { _ = @owners.swap_remove(id) }
 
-fn UnderWay.has_any(self, owner: Str) -> Bool { @owners.any((_, uploader) => uploader == owner) }
+fn Register.has(self, owner: Str) -> Bool { @owners.any((_, uploader) => uploader == owner) }
 
 // Whether the owner's unfinished uploads may be why a file of theirs couldn't be read or saved.
 pub fn may_explain(refusal: error.Error, owner: Str) -> Bool {
   // Each takes disk space and file descriptors.
   if refusal.cause is :full or system.fs_error_of(refusal) is some(:too_many) {
-    return Uploads.has_any(owner)
+    return Uploaders.has(owner)
   }
 
   // The library won't let them add up to more than the quota. That refusal has no code of its own.

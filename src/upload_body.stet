@@ -6,7 +6,7 @@ import ./pcm { Header }
 
 // `attachments.receive` would store the body without showing us its header, so this reads that
 // first, and then passes the whole body on.
-pub unique type Upload {
+pub unique type UploadBody {
   pub readonly header: Header,
   body: streams.Buffer,
   // All that `next` has returned, which is what gets stored.
@@ -15,7 +15,7 @@ pub unique type Upload {
   claim pcm.has_header(@passed_on + @body.buffered(), @header)
 
 // Fails with 400 unless the body begins with a header.
-pub fn Upload.begin(edit out: http.Stream, request: Request) -> Upload {
+pub fn UploadBody.begin(edit out: http.Stream, request: Request) -> UploadBody {
   claim if succeeds { result.passed_on == [] }
 
   var body = streams.Buffer.new()
@@ -25,11 +25,11 @@ pub fn Upload.begin(edit out: http.Stream, request: Request) -> Upload {
     code: "bad_header",
   )
 
-  Upload { header, body }
+  UploadBody { header, body }
 }
 
 // Returns the next part of the file, or none after the last.
-pub fn Upload.next(edit self, edit out: http.Stream, request: Request) -> List<u8>? {
+pub fn UploadBody.next(edit self, edit out: http.Stream, request: Request) -> List<u8>? {
   claim @header == old @header
   claim if succeeds { @passed_on == old @passed_on + (result else []) }
   claim if succeeds { pcm.has_header(@passed_on, @header) }
