@@ -6,7 +6,7 @@
 import server/http
 import server/private_rows { Private, Reader }
 import server/saved_state { Operator, Tx }
-import ./recording { Recording }
+import ./recording { Listing, Recording }
 import ./run { Run }
 import ./state { State }
 
@@ -47,8 +47,12 @@ pub fn Viewer.open<T: Copy + Owned>(self, stored: Private<T>) -> T? {
   stored.read(@reader)
 }
 
-pub fn Viewer.recording(self, state: State, name: Str) -> Recording? {
+pub fn Viewer.listing(self, state: State, name: Str) -> Listing? {
   @open(try state.recordings.get(@key(name)))
+}
+
+pub fn Viewer.recording(self, state: State, name: Str) -> Recording? {
+  @listing(state, name)?.recording
 }
 
 pub fn Viewer.run(self, state: State, id: Str) -> Run? { @open(try state.runs.get(@key(id))) }

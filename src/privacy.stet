@@ -3,7 +3,7 @@
 import error
 import server/private_rows { Private }
 import ./access { Viewer }
-import ./recording { Recording }
+import ./recording { Listing, Recording }
 import ./recordings
 import ./run { Inputs, Run }
 import ./runs
@@ -12,16 +12,23 @@ import ./state { State }
 // Each way in which a route reads rows by name or id. Add a case for each new one.
 pub type Lookup =
   | recording(name: Text)
+  | stored_copy(name: Text)
   | repeat(name: Text, sha256: Text)
   | inputs(far_end: Text, microphone: Text)
   | run(id: Text)
 
-type Answer = recording(Recording) | repeat(Bool) | inputs(Inputs) | run(Run) | refused(error.Error)
+type Answer =
+  | recording(Recording)
+  | listing(Listing?)
+  | inputs(Inputs)
+  | run(Run)
+  | refused(error.Error)
 
 fn answer(state: State, viewer: Viewer, lookup: Lookup) -> Answer {
   match lookup {
     :recording(name) => Answer.recording(recordings.find(state, viewer, name))
-    :repeat(name, sha256) => :repeat(recordings.is_repeat(state, viewer, name, sha256))
+    :stored_copy(name) => :listing(viewer.listing(state, name))
+    :repeat(name, sha256) => :listing(recordings.find_repeated(state, viewer, name, sha256))
     :inputs(far_end, microphone) => :inputs(runs.find_inputs(state, viewer, far_end, microphone))
     :run(id) => :run(runs.find(state, viewer, id))
   } catch refusal {
@@ -30,7 +37,7 @@ fn answer(state: State, viewer: Viewer, lookup: Lookup) -> Answer {
 }
 
 // A row that's added or replaced, or with none, removed.
-pub type Change = recording(Private<Recording>?) | run(Private<Run>?)
+pub type Change = recording(Private<Listing>?) | run(Private<Run>?)
 
 // No change under another engineer's key makes any difference to what the viewer is told.
 pub fn other_rows_change_no_answer(

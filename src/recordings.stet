@@ -10,7 +10,7 @@ import server/verbs { Verbs }
 import ./access { Viewer }
 import ./paging { PageQuery }
 import ./pcm
-import ./recording { Description, Recording }
+import ./recording { Description, Listing, Recording }
 import ./state { database, RecordingName, State }
 import ./stored_files
 import ./unfinished { Uploaders }
@@ -68,22 +68,23 @@ fn upload(caller: SignedIn<Text>, edit out: http.Stream, name: Str, request: Req
   out.send(response)
 }
 
-// Notes in its row whether the recording that an upload may be repeating is damaged, since `save`
-// can't read files. Call it once the body has arrived, which may take hours.
+// Reads back the recording that an upload may be repeating, and tells `save` whether to replace it.
+// That goes through the row, because a change can't read files, or share a variable with the
+// closure that reads the body.
 fn check_stored_copy(caller: SignedIn<Text>, name: Str, header: pcm.Header) {
-  checked = access.viewer_for(caller).recording(database.state(), name) else return
-  if checked.header != header { return }
+  checked = access.viewer_for(caller).listing(database.state(), name) else return
+  if checked.recording.header != header { return }
 
-  is_damaged = not stored_files.is_sound(checked.file)
-  if is_damaged == checked.is_damaged { return }
+  should_replace = not stored_files.is_sound(checked.recording.file)
+  if should_replace == checked.should_replace { return }
 
   database.change(rules.caller(caller), (state, tx) => {
     viewer = access.writer_for(tx)
-    var current = viewer.recording(state, name) else return
-    if current.file != checked.file { return }
-
-    current.is_damaged = is_damaged
-    state.recordings.put(viewer.key(name), Private(tx.user_id, current))
+    if viewer.recording(state, name) != checked.recording { return }
+    state.recordings.put(
+      viewer.key(name),
+      Private(tx.user_id, Listing { ..checked, should_replace }),
+    )
   })
 }
 
@@ -96,23 +97,23 @@ fn save(edit state: State, tx: Tx, name: Str, header: pcm.Header, file: File) ->
   )
 
   viewer = access.writer_for(tx)
-  reply = view(uploaded.describe(name))
-  is_new = not is_repeat(state, viewer, name, file.sha256)
-  if is_new or find(state, viewer, name).is_damaged {
-    state.recordings.put(viewer.key(name), Private(tx.user_id, uploaded))
+  repeated = find_repeated(state, viewer, name, file.sha256)
+  if repeated is none or repeated?.should_replace == true {
+    state.recordings.put(viewer.key(name), Private(tx.user_id, Listing { recording: uploaded }))
   }
 
-  http.json_of(if is_new { 201 } else { 200 }, reply)
+  http.json_of(if repeated is none { 201 } else { 200 }, view(uploaded.describe(name)))
 }
 
-// Whether the viewer already has this file by this name. Fails if they have another.
-pub fn is_repeat(state: State, viewer: Viewer, name: Str, sha256: Str) -> Bool {
-  existing = viewer.recording(state, name) else return false
-  if existing.file.sha256 != sha256 {
+// The viewer's row for this file by this name, or none if the name is free. Fails if they have
+// another file by that name.
+pub fn find_repeated(state: State, viewer: Viewer, name: Str, sha256: Str) -> Listing? {
+  existing = try viewer.listing(state, name)
+  if existing.recording.file.sha256 != sha256 {
     fail error.conflict("You have another recording by that name.", code: "name_in_use")
   }
 
-  true
+  existing
 }
 
 data RecordingPage { recordings: List<RecordingView>, next: Text? }
@@ -123,7 +124,7 @@ fn list(caller: SignedIn<Text>, request: Request, wanted: PageQuery) -> Recordin
     viewer = access.viewer_for(caller)
     rows = state.recordings.all().under(viewer.owner())
     page = rows.page(wanted.from, wanted.limit, ((_, name), stored) => {
-      view((try viewer.open(stored)).describe(name))
+      view((try viewer.open(stored)).recording.describe(name))
     })
 
     RecordingPage { recordings: page.items, next: page.next }

@@ -5,7 +5,7 @@ import server/jobs
 import server/private_rows { Private }
 import server/saved_state { Tx }
 import server/store
-import ./recording { Recording }
+import ./recording { Listing }
 import ./run { Run }
 
 pub type RecordingName = Text where 1 <= it.size <= 200
@@ -14,7 +14,7 @@ pub type RecordingName = Text where 1 <= it.size <= 200
 // show it.
 pub type State {
   // By owner and name.
-  pub recordings: store.Table<(Text, Text), Private<Recording>> = store.Table(),
+  pub recordings: store.Table<(Text, Text), Private<Listing>> = store.Table(),
   // By owner and id.
   pub runs: store.Table<(Text, Text), Private<Run>> = store.Table(),
 }

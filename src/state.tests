@@ -2,6 +2,7 @@
 // would notice if a rule were weakened or removed.
 import server/attachments
 import ./pcm { Header }
+import ./recording { Recording }
 import ./run { Inputs }
 import ./signals { usual }
 
@@ -23,7 +24,9 @@ fn empty_recording() -> Recording {
 }
 
 fn add_recording(edit state: State, owner: Str, number: Int) {
-  state.recordings.put((owner, "{number}"), Private(owner, empty_recording()))
+  state.recordings.put((owner, "{number}"), Private(owner, Listing {
+    recording: empty_recording(),
+  }))
 }
 
 fn pending_run() -> Run {
@@ -40,7 +43,7 @@ test "an engineer can change only their own recordings" {
   expect not is_allowed("bo", state => state.recordings.remove(("ann", "0")))
   expect not is_allowed("bo", state => add_recording(edit state, "ann", 1))
 
-  for_ann = Private("ann", empty_recording())
+  for_ann = Private("ann", Listing { recording: empty_recording() })
   expect not is_allowed("bo", state => state.recordings.insert(("bo", "1"), for_ann))
 }
 
