@@ -49,20 +49,13 @@ fn upload(caller: SignedIn<Text>, edit out: http.Stream, name: Str, request: Req
   _under_way = Uploaders.add(caller.id)
   var body = UploadBody.begin(edit out, request)
   header = body.header
-  response = attachments.create(
-    rules.caller(caller),
-    caller.id,
-    database.upload_folder(),
-    recording.max_file_size,
-    () => {
-      claim if succeeds { body.passed_on == old body.passed_on + (result else []) }
-
-      chunk = body.next(edit out, request)
-      if chunk is none { check_stored_copy(caller, name, header) }
-      chunk
-    },
-    database,
-    (state, tx, file) => save(edit state, tx, name, header, file),
+  response = body.store(
+    caller,
+    edit out,
+    request,
+    // The stored copy is checked as late as it can be, since the body may take hours.
+    once_arrived: () => check_stored_copy(caller, name, header),
+    save: (state, tx, file) => save(edit state, tx, name, header, file),
   )
 
   out.send(response)
