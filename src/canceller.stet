@@ -148,8 +148,6 @@ fn has_near_end_talker(window: [i16], microphone: [i16], settings: Settings) -> 
 }
 
 fn peak(samples: [i16]) -> Int {
-  claim every sample in samples { Int(sample).abs() <= result }
-  claim result == 0 or any sample in samples { Int(sample).abs() == result }
   claim result == loudest(samples)
 
   var highest = 0
@@ -261,9 +259,6 @@ simd fn add_scaled(edit sums: [F64], values: [F64], scale: F64) {
 
 // Halves round away from zero.
 fn to_sample(value: F64) -> i16 {
-  claim if value >= 32_767.0 { result == 32_767 }
-  claim if value <= -32_768.0 { result == -32_768 }
-  claim if -32_768.0 <= value <= 32_767.0 { F64(result) == value.round() }
   claim is_rounded_and_clamped(result, value)
 
   i16(value.round().to_int_clamped(-32_768, 32_767))

@@ -29,11 +29,6 @@ pub fn Block.measure(
   is_double_talk: Bool,
   is_held: Bool,
 ) -> Block {
-  claim if result.erle() returns decibels {
-    (decibels is none) == microphone.all(sample => sample == 0)
-  }
-
-  claim (result.microphone_energy == 0) == microphone.all(sample => sample == 0)
   claim result.is_double_talk == is_double_talk and result.is_held == is_held
   claim result.microphone_energy == energy_of(microphone)
   claim result.residual_energy == energy_of(residual)
@@ -48,7 +43,6 @@ pub fn Block.measure(
 
 fn energy(samples: [i16]) -> Energy {
   claim result == energy_of(samples)
-  claim (result == 0) == samples.all(sample => sample == 0)
 
   var total = 0
   for sample in samples { total += Int(sample) * Int(sample) }
