@@ -1,4 +1,4 @@
-// Starts the built server and calls it, for the scripts in this folder.
+// Starts the built server and calls it, for the scripts in test/ and slow/.
 import exec
 import json { Json }
 import random
