@@ -1,22 +1,30 @@
 # Echo Canceller Bench
 
-An HTTP service where audio engineers try an echo canceller on their own recordings. Upload a far-end
-and a microphone recording, choose the settings, and it runs normalized LMS in the background. Then
-download the residual, a report of each block's echo return loss enhancement (ERLE), and the echo
-path that the filter learned.
+The bench is an HTTP service that shows audio engineers how well an echo canceller copes with their
+own recordings. You upload what a speakerphone played (the *far end*) and what its microphone heard,
+and choose the settings. In the background, a normalized least-mean-squares (LMS) filter learns the
+echo and subtracts it. It stops learning during *double-talk*, when someone near the microphone talks.
 
-## Running it
+Each such *run* gives you three downloads:
+- The *residual* is the microphone's recording with the echo subtracted.
+- The *report* has a row for each *block* of 256 samples. It says whether the block was flagged as
+  double-talk, and how many decibels quieter it became, which is its echo return loss enhancement
+  (ERLE).
+- The *echo path* is the filter that was learned.
+
+## A first run
+
+You need Stet, Python 3, and curl 7.82 or later. Build and start the server from the project's top.
+It runs until you press Ctrl-C, so give it a terminal of its own.
 
     stet build && tmp/main
 
-It listens on `HOST` (127.0.0.1) and `PORT` (8080), and keeps its data in the folder `DATA` (data).
-Each engineer may store `QUOTA_BYTES` (1 GiB) of recordings and results. At 48 kHz, a run with the
-longest filter can take about as long as its recording lasts, or half as long again with leakage.
-
-This makes two seconds of noise and its echo, with a tone for a near-end talker in the middle:
+Open a second terminal in an empty folder. This makes two seconds of noise and its echo, which comes
+40 samples later at 0.3 of the level. A tone in the middle stands for a near-end talker.
 
     python3 - <<'END'
     import math, random, struct
+    random.seed(1)
     far = [random.randint(-8000, 8000) for _ in range(32000)]
     mic = [round(far[n - 40] * 0.3) if n >= 40 else 0 for n in range(32000)]
     for n in range(16000, 20000): mic[n] += round(9000 * math.sin(n / 5))
@@ -25,40 +33,98 @@ This makes two seconds of noise and its echo, with a tone for a near-end talker 
             file.write(struct.pack(f"<4sII{len(samples)}h", b"ECB1", 16000, len(samples), *samples))
     END
 
-And this runs the canceller over them:
+In the same terminal, this signs up as Ann, runs the canceller and downloads the results. If Ann has
+signed up already, put `/login` in place of `/join`.
 
     field() { python3 -c "import json, sys; print(json.load(sys.stdin)['$1'])"; }
     URL=http://127.0.0.1:8080
     TOKEN=$(curl -s $URL/join --json '{"name": "ann", "password": "a long password"}' | field token)
     api() { curl -s -H "Authorization: Bearer $TOKEN" "$@"; }
 
-    api -T far.ecb $URL/recordings/far
-    api -T mic.ecb $URL/recordings/mic
+    api -T far.ecb $URL/recordings/far | field sample_count
+    api -T mic.ecb $URL/recordings/mic | field sample_count
     ID=$(api $URL/runs --json '{"far_end": "far", "microphone": "mic", "filter_length": 128,
       "step_size": 0.5, "double_talk_threshold": 0.5}' | field id)
 
     while [ "$(api $URL/runs/$ID | field status)" = pending ]; do sleep 1; done
     api $URL/runs/$ID/residual -o residual.ecb
-    api $URL/runs/$ID/blocks.csv
-    api $URL/runs/$ID/echo_path.csv
+    api $URL/runs/$ID/blocks.csv -o blocks.csv
+    api $URL/runs/$ID/echo_path.csv -o echo_path.csv
+    api $URL/runs/$ID | field summary
 
-### Memory
+Within a few seconds, it prints each recording's length and the run's summary:
 
-Allow 2 GB of memory for four of the largest runs at once. Set the limit with `STET_MEMORY`:
+    32000
+    32000
+    {'blocks': 125, 'double_talk_blocks': 17, 'erle_db': 23.07, 'strongest_lag': 40}
 
-    STET_MEMORY=2G tmp/main
+In blocks.csv, the ERLE climbs from 3 dB to nearly 70 over the first ten blocks as the filter learns.
+Those first blocks are why the summary's ERLE is lower. Blocks 62 to 78, which have the tone, are
+flagged as double-talk. In echo_path.csv, the coefficient at lag 40 is about 0.3, and the rest are
+nearly 0.
 
-Without that, it's the container's limit, or all of the machine's memory. The log gives it at the
-start. A container also counts memory that the kernel uses, so with that setting, give one 3 GB.
+## Recordings
 
-The four runs hold only about 600 MB, but need the rest as room to work and to save. With too little,
-such as 1 GB, they share one core and take nearly four times as long, and nothing is logged about
-that. A run may also be stopped as it saves, which logs "task stopped", and have to begin again. That
-counts as one of its ten tries. A report's download may get 503.
+A recording, or a residual, is the four bytes `ECB1`, the sample rate in Hz and the sample count as
+unsigned 32-bit numbers, and then that many signed 16-bit mono samples. All are little-endian. It may
+have 2^26 samples, which is 23 minutes at 48 kHz.
 
-## Real rooms
+## The canceller
 
-The defaults suit clean signals like those. For a real call at 16 kHz, start with:
+A request for a run names a `far_end` and a `microphone` recording, and has these settings. Those with
+no default are required.
+
+| Setting | Range | Default |
+|-|-|-|
+| `filter_length`, L | 1 to 32,768 samples | |
+| `step_size`, μ | Above 0 and below 2 | |
+| `double_talk_threshold`, T | Above 0. 0.5 suits an echo that's at least 6 dB below the far end | |
+| `regularization`, R | 1 to 32,767 | 1 |
+| `noise_floor`, F | 0 to 32,767 | 0 |
+| `hangover_blocks`, H | 0 to 10,000 | 0 |
+| `delay`, D | −1,000,000 to 1,000,000 samples | 0 |
+| `leakage`, λ | At least 0 and below 1 | 0 |
+
+All but μ, T and λ are whole numbers. A bad one gets 400, with its name in `field`.
+
+The far end is delayed first, for both the filter and the detector: the microphone's sample n goes
+with the far end's sample n − D. Only samples outside the far-end recording are silent.
+
+With x the last L far-end samples and d the microphone's, the residual is e = d − w·x. The
+coefficients w start at 0, and after each sample become (1 − λ)·w + g·x, where
+g = μ·e / (x·x + L·R²). Floats that get very small are slow, so a g that's within 10^-100 of 0 is
+skipped, and a coefficient that fades that far is taken as 0. The fading goes on when g is skipped,
+as in a silence.
+
+A block is 256 samples, and the last may be shorter. A talker is detected in it if the microphone's
+peak in it is over F, and over T times the far end's peak in it and the L − 1 samples before
+(Geigel's detector). That block and the H after it are flagged as double-talk, and one that's flagged
+without a detection of its own is *held*. The echo is still subtracted in a flagged block, but w
+doesn't change, and doesn't fade. While the far end is silent, any sound over F is a talker, and by
+default that includes hiss of ±1.
+
+### Its results
+
+blocks.csv has `block`, `first_sample`, `sample_count`, `start_seconds`, `microphone_energy`,
+`residual_energy`, `erle_db`, `double_talk` and `held`. An energy is a sum of squared samples, as
+they're stored. ERLE is 10·log10(microphone energy / residual energy), and `undefined` if the
+microphone is silent, which means that every sample is exactly 0, whatever F is. A silent residual
+counts as an energy of 1, so a very quiet block gets a low ERLE even when it's cancelled perfectly. A
+run's `summary` has the ERLE of all its unflagged blocks together, or null if that's undefined.
+
+echo_path.csv has w as it stood after the last sample, in L rows of `tap`, `lag` and `coefficient`.
+Tap 0 weighs the newest far-end sample, a lag is tap + D, and a coefficient has six decimal places.
+The summary's `strongest_lag` is the lag whose coefficient, as shown, is furthest from 0. It's the
+lowest on a tie, and null if all show 0.
+
+A run fails with `diverged`, and has no results, if a coefficient is beyond ±10^200 at the end of a
+block, or ends too large for the echo path, which shows up to about ±9.2·10^12.
+
+## Choosing the settings
+
+### Real rooms
+
+The defaults suit clean signals like those of the first run. For a real call at 16 kHz, start with:
 
     "regularization": 300, "hangover_blocks": 16, "double_talk_threshold": 0.35
 
@@ -88,14 +154,15 @@ Nothing fades in a flagged block, so nothing fades in a pause whose hiss is flag
 at or over the hiss's peak remedies that.
 
 Keep `step_size` + `leakage` at 2 or less. More is accepted, but the filter can then grow without
-bound. The run fails with `diverged` only at the limits under [The canceller](#the-canceller). Short
+bound. The run fails with `diverged` only at the limits under [Its results](#its-results). Short
 of them it's `done`, however far the filter has blown up, so look at its ERLE and its echo path.
 
 ### Finding the delay
 
 The filter only finds an echo whose lag is from `delay` to `delay` + `filter_length` − 1 samples.
 150 ms of playback delay is 2,400 samples at 16 kHz, so 512 taps would miss it. Run a long filter
-first, and read the summary's `strongest_lag`. Then run a short one that starts a little before that:
+first, and read the summary's `strongest_lag`. Then run a short one that starts a little before that.
+This goes on from the first run, in the same terminal:
 
     run() {
       ID=$(api $URL/runs --json '{"far_end": "far", "microphone": "mic", "step_size": 0.5,
@@ -107,6 +174,9 @@ first, and read the summary's `strongest_lag`. Then run a short one that starts 
 
     LAG=$(run 8192 0 | python3 -c "import json, sys; print(json.load(sys.stdin)['summary']['strongest_lag'])")
     run 512 $((LAG - 64))
+
+For the first run's recordings, the run that this prints has a `delay` of −24 and a `strongest_lag`
+of 40.
 
 A real echo stands out from the rest of echo_path.csv, which also shows how many taps its tail needs.
 If nothing stands out, or `strongest_lag` is null, search again with another `delay`. Use a negative
@@ -130,66 +200,48 @@ one if the microphone's recording may have started later than the far end's.
 An error looks like `{"error": "wrong_length", "message": "…"}`. A bad recording gets 400 with
 `bad_header` or `wrong_length`, and a run over two different rates gets 400 with `rate_mismatch`.
 
-## Recordings
+## Running a server
 
-A recording, or a residual, is the four bytes `ECB1`, the sample rate in Hz and the sample count as
-unsigned 32-bit numbers, and then that many signed 16-bit mono samples. All are little-endian. It may
-have 2^26 samples, which is 23 minutes at 48 kHz.
+The server listens on `HOST` (127.0.0.1) and `PORT` (8080), and keeps its data in the folder `DATA`
+(data). Each engineer may store `QUOTA_BYTES` (1 GiB) of recordings and results. At 48 kHz, a run with
+the longest filter can take about as long as its recording lasts, or half as long again with leakage.
 
-## The canceller
+Nothing limits how many uploads an engineer has open. Your own never make your run fail, but another
+engineer's can use up the disk or the file descriptors, and so fail your run.
 
-| Setting | Range | Default |
-|-|-|-|
-| `filter_length`, L | 1 to 32,768 samples | |
-| `step_size`, μ | Above 0 and below 2 | |
-| `double_talk_threshold`, T | Above 0. 0.5 suits an echo that's at least 6 dB below the far end | |
-| `regularization`, R | 1 to 32,767 | 1 |
-| `noise_floor`, F | 0 to 32,767 | 0 |
-| `hangover_blocks`, H | 0 to 10,000 | 0 |
-| `delay`, D | −1,000,000 to 1,000,000 samples | 0 |
-| `leakage`, λ | At least 0 and below 1 | 0 |
+A release opens the data of any earlier one, but going back can take a backup of `DATA`.
 
-All but μ, T and λ are whole numbers. A bad one gets 400, with its name in `field`.
+### Memory
 
-The far end is delayed first, for both the filter and the detector: the microphone's sample n goes
-with the far end's sample n − D. Only samples outside the far-end recording are silent.
+Allow 2 GB of memory for four of the largest runs at once. Set the limit with `STET_MEMORY`:
 
-With x the last L far-end samples and d the microphone's, the residual is e = d − w·x. The
-coefficients w start at 0, and after each sample become (1 − λ)·w + g·x, where
-g = μ·e / (x·x + L·R²). Floats that get very small are slow, so a g that's within 10^-100 of 0 is
-skipped, and a coefficient that fades that far is taken as 0. The fading goes on when g is skipped,
-as in a silence.
+    STET_MEMORY=2G tmp/main
 
-A block is 256 samples, and the last may be shorter. A talker is detected in it if the microphone's
-peak in it is over F, and over T times the far end's peak in it and the L − 1 samples before
-(Geigel's detector). So while the far end is silent, any sound over F is a talker, and by default that
-includes hiss of ±1. That block and the H after it are flagged as double-talk, and one that's flagged
-without a detection of its own is *held*. The echo is still subtracted in a flagged block, but w
-doesn't change, and doesn't fade.
+Without that, it's the container's limit, or all of the machine's memory. The log gives it at the
+start. A container also counts memory that the kernel uses, so with that setting, give one 3 GB.
 
-blocks.csv has `block`, `first_sample`, `sample_count`, `start_seconds`, `microphone_energy`,
-`residual_energy`, `erle_db`, `double_talk` and `held`. An energy is a sum of squared samples, as
-they're stored. ERLE is 10·log10(microphone energy / residual energy), and `undefined` if the
-microphone is silent, which means that every sample is exactly 0, whatever F is. A silent residual
-counts as an energy of 1, so a very quiet block gets a low ERLE even when it's cancelled perfectly. A
-run's `summary` has the ERLE of all its unflagged blocks together, or null if that's undefined.
-
-echo_path.csv has w as it stood after the last sample, in L rows of `tap`, `lag` and `coefficient`.
-Tap 0 weighs the newest far-end sample, a lag is tap + D, and a coefficient has six decimal places.
-The summary's `strongest_lag` is the lag whose coefficient, as shown, is furthest from 0. It's the
-lowest on a tie, and null if all show 0.
-
-A run fails with `diverged`, and has no results, if a coefficient is beyond ±10^200 at the end of a
-block, or ends too large for the echo path, which shows up to about ±9.2·10^12.
+The four runs hold only about 600 MB, but need the rest as room to work and to save. With too little,
+such as 1 GB, they share one core and take nearly four times as long, and nothing is logged about
+that. A run may also be stopped as it saves, which logs "task stopped", and have to begin again. That
+counts as one of its ten tries. A report's download may get 503.
 
 ## What's proved, and what's tested
+
+From the project's top, these run the proofs, and then the tests and the scripts in test/:
+
+    stet prove --thorough
+    stet test --thorough --scripts
+
+A plain `stet test` is quicker, since it tries fewer faults and skips the scripts.
+slow/side_by_side.stet has to be run by hand, and its first lines say how.
+
+### Proved
 
 The proofs about a run's results hold if it gets any. They start from its stored settings and the
 samples that are read for it, and end with the results that are handed over to be stored. Getting
 from your request to there, and from there to your download, is only tested. All of the proofs trust
 Stet's libraries, and say nothing of a call that panics or never ends.
 
-Proved:
 - **Uploads.** A recording's stored rate and count are those in its file's first twelve bytes, and
   the file is as long as that count says. Two of your recordings can be a run's inputs if, and only
   if, their rates agree.
@@ -221,36 +273,37 @@ Proved:
   and each route to use those lookups. It doesn't cover what's done with a record once it's open,
   such as which file is sent, nor the two lists, the quota or timing.
 
-Checked at run time:
-- An ERLE, and each coefficient of an echo path, is a finite decimal, on every call.
-- A residual's header and length are the microphone's, again as it's saved.
-- Engineers stay within their limits, and change only their own rows, at every change.
+### Checked at run time
 
-Only tested:
-- That a good upload is accepted, and that a run has the recordings and settings that you asked for.
-- That a run's residual, report, echo path and summary are then attached to it, each in its place,
-  and that the summary is of that report's blocks and that echo path.
-- That a coefficient is shown to the nearest millionth, and never as −0.
-- That runs stored before the optional settings, or before leakage, still open, and that with the
-  defaults a run has the results that it had then. src/upgrade.tests tries a done run and a pending
-  run from each. Their speed was only compared by hand.
-- That a run fails with `diverged` just when it should, and never if μ + λ is at most 2.
-- That a file reads back as it was stored, and that each download sends the right one.
-- That an upload's 200 or 201 leaves a sound copy, even if the stored one was damaged.
-- That the equations cancel an echo, and agree with the plain version in src/signals.tests.
-- That no recording or setting makes the coefficients small enough to slow a run down.
-- That the ERLE figures, in blocks.csv and in the summary, are the right number of decibels.
-- The column names of both CSVs, the `first_sample`, `sample_count` and `start_seconds` of blocks.csv,
-  and the JSON replies.
-- That an upload or a run survives crashes, power failures and a full disk, and that a run never has
-  half of its results.
-- That a run waits for your unfinished uploads, whether they use up the quota, the disk or the file
-  descriptors, and still fails if its results don't fit or ten tries fail for other reasons.
-- That no route, including the lists and the quota, shows anything of one engineer's to another.
-- On the built server, by test/run.stet: the largest recording, the longest echo path, and that one
-  engineer's backlog doesn't hold up another.
-- On the built server, by test/silence.stet: that a leaky run through a long silence takes under twice
-  as long as one through sound. By hand, it took less time.
-- On the built server, with the memory that's asked for above: that none of four of the largest runs
-  is stopped or begun again while reports are downloaded, by test/memory.stet. That they go side by
-  side is timed by slow/side_by_side.stet, which has to be run by hand.
+- Each ERLE, and each coefficient of an echo path, is checked to be a finite decimal on every call.
+- A residual's header and length are compared with the microphone's again as it's saved.
+- Every change to the data is checked to keep its engineer within their limits, and to their own rows.
+
+### Only tested
+
+- **You get the run that you asked for.** A good upload is accepted, and a run has the recordings and
+  settings in your request. Its residual, report, echo path and summary are attached to it, each in
+  its place, and the summary is of that report and that echo path. Each download sends the right file.
+- **The echo is cancelled.** The equations remove an echo, and agree with the plain canceller in
+  src/signals.tests. A run fails with `diverged` just when it should, and never if μ + λ is at most 2.
+- **The figures are shown correctly.** Each ERLE is the right number of decibels. A coefficient is
+  shown to the nearest millionth, and never as −0. The tests also cover the JSON replies, the column
+  names of both CSVs, and the `first_sample`, `sample_count` and `start_seconds` of blocks.csv.
+- **Your data is kept.** A file reads back as it was stored. An upload or a run survives crashes, power
+  failures and a full disk, and a run never has half of its results. An upload's 200 or 201 leaves a
+  sound copy, even if the stored one was damaged.
+- **An upgrade changes no result.** Data from earlier releases still opens, and with the newer
+  settings at their defaults, a run has the results that it had then. src/upgrade.tests tries a done
+  run and a pending run from each of three releases. Their speed was only compared by hand.
+- **Your run gets its turn.** It waits for your unfinished uploads, whether they use up the quota, the
+  disk or the file descriptors, and still fails if its results don't fit or ten tries fail for other
+  reasons. On the built server, one engineer's backlog doesn't hold up another (test/run.stet).
+- **Your work stays private.** No route, including the lists and the quota, shows anything of one
+  engineer's to another.
+- **Silence doesn't slow a run down.** No recording or setting makes the coefficients small enough to
+  be slow. On the built server, a leaky run through a long silence takes under twice as long as one
+  through sound (test/silence.stet). By hand, it took less time.
+- **The largest runs work.** The built server handles the largest recording and the longest echo path
+  (test/run.stet). With the memory that's asked for above, none of four of the largest runs is stopped
+  or begun again while reports are downloaded (test/memory.stet), and they go side by side
+  (slow/side_by_side.stet).
