@@ -209,7 +209,7 @@ the longest filter can take about as long as its recording lasts, or half as lon
 Nothing limits how many uploads an engineer has open. Your own never make your run fail, but another
 engineer's can use up the disk or the file descriptors, and so fail your run.
 
-A release opens the data of any earlier one, but going back can take a backup of `DATA`.
+The server upgrades an earlier release's data, so back up `DATA` first if you may want to go back.
 
 ### Memory
 
